@@ -1,0 +1,70 @@
+// What one partner skates in one step, and its mirror image.
+import json { Json }
+import ./names { Name }
+
+pub type Foot = left | right | both
+
+// The way that a skater travels, from their own point of view.
+pub type Direction = forward | backward | leftward | rightward
+
+// A waltz hold is face to face, so it has no reverse.
+pub type Hold =
+  | apart
+  | hand_in_hand
+  | waltz
+  | foxtrot
+  | reverse_foxtrot
+  | tango
+  | reverse_tango
+  | kilian
+  | reverse_kilian
+
+// How a skater is placed as a step starts or ends.
+pub data Stance is Json { foot: Foot, direction: Direction, hold: Hold }
+
+// Exact, so that half and quarter beats add up.
+pub type Beats = Decimal(2)
+pub type Length = Beats where 0 < it <= 64
+
+pub data Move is Json { name: Name, start: Stance, end: Stance, beats: Length }
+
+table mirrored_foot(foot: Foot) -> Foot {
+  :left  => :right
+  :right => :left
+  :both  => :both
+}
+
+table mirrored_direction(direction: Direction) -> Direction {
+  :forward   => :forward
+  :backward  => :backward
+  :leftward  => :rightward
+  :rightward => :leftward
+}
+
+table mirrored_hold(hold: Hold) -> Hold {
+  :apart           => :apart
+  :hand_in_hand    => :hand_in_hand
+  :waltz           => :waltz
+  :foxtrot         => :reverse_foxtrot
+  :reverse_foxtrot => :foxtrot
+  :tango           => :reverse_tango
+  :reverse_tango   => :tango
+  :kilian          => :reverse_kilian
+  :reverse_kilian  => :kilian
+}
+
+pub fn Stance.mirrored(self) -> Stance {
+  Stance {
+    foot: mirrored_foot(@foot),
+    direction: mirrored_direction(@direction),
+    hold: mirrored_hold(@hold),
+  }
+}
+
+pub fn Move.mirrored(self) -> Move {
+  claim result.name == @name and result.beats == @beats
+  claim (result.start.foot == :left) == (@start.foot == :right)
+  claim (result.end.foot == :left) == (@end.foot == :right)
+
+  Move { ..self, start: @start.mirrored(), end: @end.mirrored() }
+}

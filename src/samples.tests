@@ -1,0 +1,31 @@
+// A shorthand for the tests' steps. "L>R:2" goes from the left foot to the right in two beats. A
+// capital letter travels forward and a small one backward, and the hold is always a waltz hold.
+import ./moves { Beats, Length, Move, Stance }
+import ./pair { Pair }
+import ./phrase { Part, Phrase, PhraseStep, PhraseStepId }
+
+pub fn stance(letter: Str) -> Stance {
+  Stance {
+    foot: if letter.upper_ascii() == "L" { :left } else { :right },
+    direction: if letter == letter.upper_ascii() { :forward } else { :backward },
+    hold: :waltz,
+  }
+}
+
+pub fn move(text: Str) -> Move {
+  beats = Beats.read(text[4..]) else panic("a sample has its beats after the colon")
+  Move { name: "stroke", start: stance(text[..1]), end: stance(text[2..3]), beats }
+}
+
+// The steps are separated by spaces, and numbered from `first_id`.
+pub fn part(first_id: Int, text: Str) -> Part {
+  words = text.words().list()
+  List.filled_by(words.size, at => PhraseStep {
+    id: PhraseStepId(first_id + at),
+    move: move(words[at]),
+  })
+}
+
+pub fn phrase_of(first_id: Int, lead: Str, follow: Str) -> Phrase {
+  Phrase { parts: Pair { lead: part(first_id, lead), follow: part(first_id + 50, follow) } }
+}
