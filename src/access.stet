@@ -1,12 +1,14 @@
 // Who is calling, and which rows they may reach. A statement takes each table from one of these
 // functions, so a handler can't forget the rule.
 
+import error
 import json { Json }
 import keys
 import sql { Row }
 import server/auth
-import server/http { Staff }
+import server/http { SignedIn, Staff }
 import server/tables
+import server/verbs
 
 // ## Callers
 
@@ -36,6 +38,21 @@ pub fn sign_in(request: http.SignInRequest, admin_token: keys.Key) -> auth.SignI
   })
 }
 
+pub fn account_id(caller: SignedIn<Text>) -> Int {
+  caller.id.to_int() else panic("sign_in only returns numbers as ids")
+}
+
+// A caller who is a coach. The admin isn't one.
+pub check Coach { pub readonly id: Int, owner: auth.Owner }
+
+pub Coach is verbs.Caller<Text> {
+  checks = ["coach"]
+  fn admit(take by: SignedIn<Text>, _given: (), edit _tx: verbs.NoDatabase) -> Coach {
+    if by.role != Int(Role.coach) { fail error.forbidden("Only a coach can do this.") }
+    Coach { id: account_id(by), owner: by.owner() }
+  }
+}
+
 // ## Accounts
 
 pub type Accounts {}
@@ -47,4 +64,8 @@ Accounts is tables.Shared {
 
 pub fn coaches(_admin: Staff<Text>) -> sql.Writable<Accounts, sql.Everyone> {
   Accounts.rows().restrict_to("role = 'coach'")
+}
+
+pub fn skaters(coach: Coach) -> sql.Writable<Accounts, sql.Everyone> {
+  Accounts.rows().restrict_to("coach_id = {coach.id}")
 }

@@ -1,6 +1,6 @@
 import keys
 import server/scenarios { anonymous }
-import ./clients { add_coach, admin, fake_keys, named, with_server }
+import ./clients { add_coach, add_skater, admin, fake_keys, named, with_server, with_token }
 
 with scenarios
 with Keys, keys.KeyChecks = fake_keys()
@@ -10,5 +10,30 @@ test "only the admin adds coaches" {
     expect add_coach("ann").post("/coaches", named("bo")).status() == 403
     expect anonymous().post("/coaches", named("bo")).status() == 401
     expect admin().post("/coaches", named("")).status() == 400
+  })
+}
+
+test "a coach has their own skaters" {
+  with_server(() => {
+    (ann, bo) = (add_coach("ann"), add_coach("bo"))
+    tess = add_skater(ann, "tess")
+    expect ann.get("/skaters").text_at("items.0.name") == "tess"
+    expect bo.get("/skaters").int_at("items.size") == 0
+    expect bo.post("/skaters/{tess.id}/token", "").status() == 404
+    expect tess.client.post("/skaters", named("scott")).status() == 403
+    expect admin().post("/coaches/{tess.id}/token", "").status() == 404
+  })
+}
+
+test "a new token ends the last one" {
+  with_server(() => {
+    ann = add_coach("ann")
+    tess = add_skater(ann, "tess")
+    expect ann.post("/skaters/{tess.id}/token", "").status() == 201
+    expect tess.client.get("/skaters").status() == 401
+
+    id = admin().get("/coaches").int_at("items.0.id")
+    renewed = with_token("ann", admin().post("/coaches/{id}/token", "").text_at("token"))
+    expect ann.get("/skaters").status() == 401 and renewed.get("/skaters").status() == 200
   })
 }

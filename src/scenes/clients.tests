@@ -27,3 +27,10 @@ pub fn named(name: Str) -> Text { json.object().put("name", name).finish() }
 pub fn add_coach(name: Str) -> TestClient {
   with_token(name, admin().post("/coaches", named(name)).text_at("token"))
 }
+
+pub data Skater { id: Int, client: TestClient }
+
+pub fn add_skater(coach: TestClient, name: Str) -> Skater {
+  added = coach.post("/skaters", named(name))
+  Skater { id: added.int_at("id"), client: with_token(name, added.text_at("token")) }
+}
