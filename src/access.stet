@@ -7,6 +7,7 @@ import keys
 import sql { Row }
 import server/auth
 import server/http { SignedIn, Staff }
+import server/row_ids
 import server/tables
 import server/verbs
 
@@ -69,3 +70,21 @@ pub fn coaches(_admin: Staff<Text>) -> sql.Writable<Accounts, sql.Everyone> {
 pub fn skaters(coach: Coach) -> sql.Writable<Accounts, sql.Everyone> {
   Accounts.rows().restrict_to("coach_id = {coach.id}")
 }
+
+// ## Phrases
+
+pub type Phrases {}
+
+Phrases is tables.OfMember {
+  name = "phrase"
+  member_column = "coach_id"
+}
+
+// A change that replies with a row's text needs its `Id`, so that the reply isn't repeated after
+// the row has been deleted.
+pub Phrases is row_ids.Table {
+  Key = Int
+  fn column() -> row_ids.Column { Phrases.whole().ids_in("id") }
+}
+
+pub fn phrases(coach: Coach) -> sql.Writable<Phrases> { Phrases.writable(coach.owner) }

@@ -25,5 +25,19 @@ pub Migrations is db.Schema {
         insert into account (name, role) values ('admin', 'admin')
         """,
     ),
+    db.step(
+      "create_phrase",
+      """
+        create table phrase (
+          id bigserial primary key,
+          coach_id bigint not null references account,
+          revision bigint not null default 1,
+          name text not null,
+          is_link boolean not null,
+          steps jsonb not null);
+        create index phrase_by_coach on phrase (coach_id, id);
+        create sequence phrase_step_id
+        """,
+    ),
   ]
 }

@@ -6,6 +6,7 @@ import server/scenarios { TestClient, as_user }
 import server/test_db
 import ../database
 import ../main
+import ../samples
 
 const admin_token: Str = "the admin's token for tests"
 
@@ -33,4 +34,25 @@ pub data Skater { id: Int, client: TestClient }
 pub fn add_skater(coach: TestClient, name: Str) -> Skater {
   added = coach.post("/skaters", named(name))
   Skater { id: added.int_at("id"), client: with_token(name, added.text_at("token")) }
+}
+
+// Each word is a step in the shorthand of samples.tests. "7=L>R:2" is a step that has the id 7.
+fn steps_json(text: Str) -> Text {
+  steps = text.words().map(word => {
+    (before, after) = word.cut('=')
+    move = json.encode(samples.move(after else before))
+    if after is none { "\{\"move\":{move}}" } else { "\{\"id\":{before},\"move\":{move}}" }
+  })
+
+  "[{steps.join(",")}]"
+}
+
+// `fields` are the other members of the JSON object.
+pub fn phrase_json(fields: Str, lead: Str, follow: Str) -> Text {
+  "\{{fields},\"lead\":{steps_json(lead)},\"follow\":{steps_json(follow)}}"
+}
+
+// Both partners skate the same steps.
+pub fn add_phrase(coach: TestClient, steps: Str) -> Int {
+  coach.post("/phrases", phrase_json(`"name":"opening"`, steps, steps)).int_at("id")
 }

@@ -1,0 +1,119 @@
+// The routes for a coach's library of phrases.
+import error
+import json { Json }
+import sql { Row }
+import server/db { Page, Tx }
+import server/http { Created }
+import server/owned
+import server/row
+import server/row_ids { Id }
+import server/verbs { Verbs }
+import ./access { Coach, Phrases }
+import ./moves { Move }
+import ./names { Name }
+import ./pair { Pair, Partner }
+import ./phrase { Part, Phrase, PhraseStep, PhraseStepId, max_phrase_steps }
+import ./quota
+
+pub fn add_routes(edit router: http.Router<Text>) {
+  router.change("POST /phrases", add)
+  router.read("GET /phrases", list)
+  router.query("GET /phrases/:id", show)
+  router.change("DELETE /phrases/:id", remove)
+}
+
+data Entry is Row { id: Int, revision: Int, name: Text, is_link: Bool, steps: json.AsText<Phrase> }
+
+fn find(edit tx: Tx, coach: Coach, id: Int) -> Entry {
+  error.found(tx.find<Entry>(access.phrases(coach), id))
+}
+
+// ## Reading
+
+data Summary is Json, Row { id: Int, revision: Int, name: Text, is_link: Bool }
+
+fn list(coach: Coach, paging: owned.Wanted<100>) -> Page<Summary> {
+  db.page<Summary>(access.phrases(coach), "id", paging.page())
+}
+
+data PhraseView is Json {
+  id: Id<Phrases>,
+  revision: Int,
+  name: Text,
+  is_link: Bool,
+  lead: Part,
+  follow: Part,
+}
+
+PhraseView is row_ids.Searchable { skip lead, follow }
+
+fn show(coach: Coach, edit tx: Tx, id: Int) -> PhraseView {
+  Entry { revision, name, is_link, steps, .. } = find(edit tx, coach, id)
+  parts = steps.value.parts
+  PhraseView { id: Id(id), revision, name, is_link, lead: parts.lead, follow: parts.follow }
+}
+
+// ## Writing
+
+// A step that has no id is a new one.
+data SentStep is Json { id: PhraseStepId? = none, move: Move }
+type SentPart = List<SentStep> where 1 <= it.size <= max_phrase_steps
+
+// `known` are the steps that this partner had before, which alone may be named by their ids.
+fn accept_part(edit tx: Tx, partner: Partner, sent: SentPart, known: [PhraseStep]) -> Part {
+  fresh =
+    tx.execute_all<Int>("select nextval('phrase_step_id') from generate_series(1, {sent.size})")
+  var steps = List<PhraseStep>()
+  for at, step in sent {
+    if step.id is some(id)
+        and (not known.any(each => each.id == id) or steps.any(each => each.id == id)) {
+      fail error.bad_request(
+        "{partner}[{at}] has an id that's repeated, or isn't one of that partner's in this phrase.",
+        code: "unknown_step",
+      )
+    }
+
+    steps.push(PhraseStep { id: step.id else PhraseStepId(fresh[at]), move: step.move })
+  }
+
+  if phrase.first_break(steps) is some(at) {
+    fail error.bad_request(
+      "{partner}[{at}] doesn't begin as the previous step ends.",
+      code: "phrase_not_connected",
+    )
+  }
+
+  steps
+}
+
+fn insert(
+  edit tx: Tx,
+  coach: Coach,
+  name: Str,
+  is_link: Bool,
+  take steps: Phrase,
+) -> Created<PhraseView> {
+  phrases = access.phrases(coach)
+  quota.check_room(:phrases, tx.one<Int>("select count(*) from {phrases}"))
+  id = row.required(tx.execute_one<Int>("""
+    insert into {phrases} (name, is_link, steps) values ({name}, {is_link}, {json.AsText(steps)})
+    returning id
+    """))
+
+  Created(show(coach, edit tx, id))
+}
+
+data NewPhrase is Json { name: Name, is_link: Bool = false, lead: SentPart, follow: SentPart }
+
+fn add(coach: Coach, edit tx: Tx, new: NewPhrase) -> Created<PhraseView> {
+  parts = Pair {
+    lead: accept_part(edit tx, :lead, new.lead, []),
+    follow: accept_part(edit tx, :follow, new.follow, []),
+  }
+
+  insert(edit tx, coach, new.name, new.is_link, Phrase { parts })
+}
+
+fn remove(coach: Coach, edit tx: Tx, id: Int) {
+  tx.must_change("delete from {access.phrases(coach)} where id = {id}")
+}

@@ -1,0 +1,52 @@
+import keys
+import server/scenarios
+import ./clients { add_coach, add_phrase, fake_keys, phrase_json, with_server }
+
+with scenarios
+with Keys, keys.KeyChecks = fake_keys()
+
+test "a phrase is kept until its coach deletes it" {
+  with_server(() => {
+    (ann, bo) = (add_coach("ann"), add_coach("bo"))
+    added = ann.post("/phrases", phrase_json(`"name":"chasse"`, "L>R:0.5 R>L:1.5", "r>l:2"))
+    expect added.status() == 201 and added.int_at("lead.size") == 2
+    expect added.json_at("lead.0.move.beats") == "0.50"
+    expect added.text_at("follow.0.move.start.direction") == "backward"
+
+    path = "/phrases/{added.int_at("id")}"
+    expect ann.get(path).body == added.body
+    expect ann.get("/phrases").text_at("items.0.name") == "chasse"
+    expect bo.get(path).status() == 404 and bo.delete(path).status() == 404
+    expect ann.delete(path).status() == 204 and ann.get(path).status() == 404
+  })
+}
+
+test "a phrase needs connected steps for both partners, each with a length" {
+  with_server(() => {
+    ann = add_coach("ann")
+    broken = ann.post("/phrases", phrase_json(`"name":"a"`, "L>R:1", "L>R:1 L>R:1"))
+    expect broken.status() == 400
+    expect broken.text_at("error") == "follow[1] doesn't begin as the previous step ends."
+
+    good = phrase_json(`"name":"a"`, "L>R:1", "L>R:1")
+    for beats in ["0", "-1", "0.001", "64.01"] {
+      expect ann.post("/phrases", good.replace("1.00", beats)).status() == 400
+    }
+
+    for lead in ["", "L>L:1 ".repeat(33), "1=L>R:1"] {
+      expect ann.post("/phrases", phrase_json(`"name":"a"`, lead, "L>R:1")).status() == 400
+    }
+
+    expect ann.get("/phrases").int_at("items.size") == 0
+  })
+}
+
+test "a retry doesn't add a phrase twice, even if a reply is lost" {
+  with_server(() => {
+    ann = add_coach("ann").with_header("idempotency-key", "k")
+    body = phrase_json(`"name":"a"`, "L>R:1", "L>R:1")
+    _ = simulate(only: [:lost_reply], () => ann.post("/phrases", body))
+    expect ann.post("/phrases", body).status() == 201
+    expect ann.get("/phrases").int_at("items.size") == 1
+  })
+}
