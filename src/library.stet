@@ -14,11 +14,15 @@ import ./names { Name }
 import ./pair { Pair, Partner }
 import ./phrase { Part, Phrase, PhraseStep, PhraseStepId, max_phrase_steps }
 import ./quota
+import ./revision as revisions { Seen }
 
 pub fn add_routes(edit router: http.Router<Text>) {
   router.change("POST /phrases", add)
   router.read("GET /phrases", list)
   router.query("GET /phrases/:id", show)
+  router.change("PUT /phrases/:id", rewrite)
+  router.change("POST /phrases/:id/mirror", mirror)
+  router.change("POST /phrases/:id/copies", add_copy)
   router.change("DELETE /phrases/:id", remove)
 }
 
@@ -112,6 +116,55 @@ fn add(coach: Coach, edit tx: Tx, new: NewPhrase) -> Created<PhraseView> {
   }
 
   insert(edit tx, coach, new.name, new.is_link, Phrase { parts })
+}
+
+data NewCopy is Json { name: Name, is_mirrored: Bool = false }
+
+// The copy's steps keep their ids, so it can take the original's place in a program without
+// anything being lost. From then on, the two are edited separately.
+fn add_copy(coach: Coach, edit tx: Tx, id: Int, new: NewCopy) -> Created<PhraseView> {
+  entry = find(edit tx, coach, id)
+  insert(edit tx, coach, new.name, entry.is_link, entry.steps.value.mirrored_if(new.is_mirrored))
+}
+
+fn find_to_change(edit tx: Tx, coach: Coach, id: Int, seen: Int) -> Entry {
+  entry = find(edit tx, coach, id)
+  revisions.check_current(seen, entry.revision)
+  entry
+}
+
+fn save(edit tx: Tx, coach: Coach, before: Entry, take after: Entry) -> PhraseView {
+  tx.save(access.phrases(coach), before, Entry { ..after, revision: before.revision + 1 })
+  show(coach, edit tx, before.id)
+}
+
+data Rewritten is Json {
+  revision: Int,
+  name: Name? = none,
+  is_link: Bool? = none,
+  lead: SentPart,
+  follow: SentPart,
+}
+
+fn rewrite(coach: Coach, edit tx: Tx, id: Int, sent: Rewritten) -> PhraseView {
+  entry = find_to_change(edit tx, coach, id, sent.revision)
+  known = entry.steps.value.parts
+  parts = Pair {
+    lead: accept_part(edit tx, :lead, sent.lead, known.lead),
+    follow: accept_part(edit tx, :follow, sent.follow, known.follow),
+  }
+
+  save(edit tx, coach, entry, Entry {
+    ..entry,
+    name: sent.name else entry.name,
+    is_link: sent.is_link else entry.is_link,
+    steps: json.AsText(Phrase { parts }),
+  })
+}
+
+fn mirror(coach: Coach, edit tx: Tx, id: Int, seen: Seen) -> PhraseView {
+  entry = find_to_change(edit tx, coach, id, seen.revision)
+  save(edit tx, coach, entry, Entry { ..entry, steps: json.AsText(entry.steps.value.mirrored()) })
 }
 
 fn remove(coach: Coach, edit tx: Tx, id: Int) {

@@ -43,6 +43,10 @@ pub fn Phrase.mirrored(self) -> Phrase {
   Phrase { parts: Pair { lead: mirrored_part(@parts.lead), follow: mirrored_part(@parts.follow) } }
 }
 
+pub fn Phrase.mirrored_if(self, is_mirrored: Bool) -> Phrase {
+  if is_mirrored { @mirrored() } else { self }
+}
+
 pub proof fn mirroring_twice_gives_the_original(phrase: Phrase) {
   claim phrase.mirrored().mirrored() == phrase
 }

@@ -1,4 +1,5 @@
 import keys
+import tasks
 import server/scenarios
 import ./clients { add_coach, add_phrase, fake_keys, phrase_json, with_server }
 
@@ -48,5 +49,61 @@ test "a retry doesn't add a phrase twice, even if a reply is lost" {
     _ = simulate(only: [:lost_reply], () => ann.post("/phrases", body))
     expect ann.post("/phrases", body).status() == 201
     expect ann.get("/phrases").int_at("items.size") == 1
+  })
+}
+
+test "mirroring a phrase twice gives back the original" {
+  with_server(() => {
+    ann = add_coach("ann")
+    path = "/phrases/{add_phrase(ann, "L>R:2 R>r:1")}"
+    original = ann.get(path)
+    expect ann.post("{path}/mirror", `{"revision":1}`).text_at("lead.0.move.start.foot") == "right"
+
+    // A retry doesn't mirror it back.
+    expect ann.post("{path}/mirror", `{"revision":1}`).text_at("code") == "stale_revision"
+
+    again = ann.post("{path}/mirror", `{"revision":2}`)
+    for partner in ["lead", "follow"] { expect again.json_at(partner) == original.json_at(partner) }
+  })
+}
+
+test "a copy has the same steps, and is edited separately" {
+  with_server(() => {
+    ann = add_coach("ann")
+    path = "/phrases/{add_phrase(ann, "L>R:2")}"
+    original = ann.get(path)
+    copied = ann.post("{path}/copies", `{"name":"other way","is_mirrored":true}`)
+    expect copied.int_at("lead.0.id") == original.int_at("lead.0.id")
+    expect copied.text_at("follow.0.move.end.foot") == "left"
+
+    body = phrase_json(`"revision":1`, "L>L:1", "L>L:1")
+    expect ann.put("/phrases/{copied.int_at("id")}", body).text_at("name") == "other way"
+    expect ann.get(path).body == original.body
+  })
+}
+
+test "an edit keeps the steps that it names, and can name only that partner's, once" {
+  with_server(() => {
+    ann = add_coach("ann")
+    path = "/phrases/{add_phrase(ann, "L>L:2")}"
+    (lead, follow) = (ann.get(path).int_at("lead.0.id"), ann.get(path).int_at("follow.0.id"))
+    for steps in ["{follow}=L>L:1", "{lead}=L>L:1 {lead}=L>L:1"] {
+      expect ann.put(path, phrase_json(`"revision":1`, steps, "L>L:1")).text_at("code")
+        == "unknown_step"
+    }
+
+    edited =
+      ann.put(path, phrase_json(`"revision":1,"is_link":true`, "R>L:1 {lead}=L>R:3", "L>L:2"))
+    expect edited.int_at("lead.1.id") == lead and edited.json_at("is_link") == "true"
+    expect edited.int_at("lead.0.id") > follow and edited.int_at("follow.0.id") > follow
+  })
+}
+
+test "of two edits at once, one is told to read the phrase again" {
+  with_server(() => {
+    ann = add_coach("ann")
+    path = "/phrases/{add_phrase(ann, "L>R:2")}"
+    statuses = tasks.map_index(2, _ => ann.post("{path}/mirror", `{"revision":1}`).status())
+    expect statuses.sorted() == [200, 409]
   })
 }
