@@ -1,5 +1,6 @@
 // A shorthand for the tests' steps. "L>R:2" goes from the left foot to the right in two beats. A
 // capital letter travels forward and a small one backward, and the hold is always a waltz hold.
+import ./draft { Draft, Use }
 import ./moves { Beats, Length, Move, Stance }
 import ./pair { Pair }
 import ./phrase { Part, Phrase, PhraseStep, PhraseStepId }
@@ -28,4 +29,13 @@ pub fn part(first_id: Int, text: Str) -> Part {
 
 pub fn phrase_of(first_id: Int, lead: Str, follow: Str) -> Phrase {
   Phrase { parts: Pair { lead: part(first_id, lead), follow: part(first_id + 50, follow) } }
+}
+
+// Each item is a different phrase, as the lead's steps and the follow's.
+pub fn draft_of(phrases: [(Text, Text)]) -> Draft {
+  Draft().spliced(0, 0, List.filled_by(phrases.size, at => Use {
+    phrase_id: at,
+    is_mirrored: false,
+    phrase: phrase_of(at * 100, phrases[at].0, phrases[at].1),
+  }))
 }
