@@ -88,3 +88,31 @@ pub Phrases is row_ids.Table {
 }
 
 pub fn phrases(coach: Coach) -> sql.Writable<Phrases> { Phrases.writable(coach.owner) }
+
+// ## Programs
+
+pub type Programs {}
+
+Programs is tables.Shared {
+  name = "program"
+  fixed = ["coach_id"]
+}
+
+pub Programs is row_ids.Table {
+  Key = Int
+  fn column() -> row_ids.Column { Programs.whole().ids_in("id") }
+}
+
+pub fn programs(coach: Coach) -> sql.Writable<Programs, sql.Everyone> {
+  Programs.rows().restrict_to("coach_id = {coach.id}")
+}
+
+// Which phrases each draft uses.
+pub type PhraseUses {}
+
+PhraseUses is tables.OfMember {
+  name = "phrase_use"
+  member_column = "coach_id"
+}
+
+pub fn phrase_uses(coach: Coach) -> sql.Writable<PhraseUses> { PhraseUses.writable(coach.owner) }

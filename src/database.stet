@@ -35,8 +35,28 @@ pub Migrations is db.Schema {
           name text not null,
           is_link boolean not null,
           steps jsonb not null);
-        create index phrase_by_coach on phrase (coach_id, id);
+        create unique index phrase_by_coach on phrase (coach_id, id);
         create sequence phrase_step_id
+        """,
+    ),
+    db.step(
+      "create_program",
+      """
+        create table program (
+          id bigserial primary key,
+          coach_id bigint not null references account,
+          revision bigint not null default 1,
+          name text not null,
+          draft jsonb not null);
+        create unique index program_by_coach on program (coach_id, id);
+        create table phrase_use (
+          coach_id bigint not null,
+          program_id bigint not null,
+          phrase_id bigint not null,
+          primary key (coach_id, program_id, phrase_id),
+          foreign key (coach_id, program_id) references program (coach_id, id) on delete cascade,
+          foreign key (coach_id, phrase_id) references phrase (coach_id, id));
+        create index phrase_use_by_phrase on phrase_use (coach_id, phrase_id)
         """,
     ),
   ]

@@ -34,6 +34,10 @@ fn find(edit tx: Tx, coach: Coach, id: Int) -> Entry {
 
 // ## Reading
 
+pub fn steps_of(edit tx: Tx, coach: Coach, id: Int) -> Phrase {
+  find(edit tx, coach, id).steps.value
+}
+
 data Summary is Json, Row { id: Int, revision: Int, name: Text, is_link: Bool }
 
 fn list(coach: Coach, paging: owned.Wanted<100>) -> Page<Summary> {
@@ -168,5 +172,10 @@ fn mirror(coach: Coach, edit tx: Tx, id: Int, seen: Seen) -> PhraseView {
 }
 
 fn remove(coach: Coach, edit tx: Tx, id: Int) {
+  uses = access.phrase_uses(coach)
+  if tx.one<Int>("select program_id from {uses} where phrase_id = {id} limit 1") is some(program) {
+    fail error.conflict("Program {program} uses this phrase.", code: "phrase_in_use")
+  }
+
   tx.must_change("delete from {access.phrases(coach)} where id = {id}")
 }

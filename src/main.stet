@@ -13,10 +13,12 @@ import ./access { Role }
 import ./accounts
 import ./database
 import ./library
+import ./programs
 
 fn add_routes(edit router: http.Router<Text>) {
   accounts.add_routes(edit router)
   library.add_routes(edit router)
+  programs.add_routes(edit router)
   router.health("/healthz", () => true)
 }
 

@@ -4,6 +4,7 @@ import error
 pub table Quota | most: Int {
   skaters       | 1000
   phrases       | 1000
+  programs      | 100
 }
 
 // `count` is the answer to a query that counts the rows that are there already.

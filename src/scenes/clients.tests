@@ -2,7 +2,7 @@
 import json
 import keys { FakeKeys }
 import server/db { Schema }
-import server/scenarios { TestClient, as_user }
+import server/scenarios { Reply, TestClient, as_user }
 import server/test_db
 import ../database
 import ../main
@@ -55,4 +55,39 @@ pub fn phrase_json(fields: Str, lead: Str, follow: Str) -> Text {
 // Both partners skate the same steps.
 pub fn add_phrase(coach: TestClient, steps: Str) -> Int {
   coach.post("/phrases", phrase_json(`"name":"opening"`, steps, steps)).int_at("id")
+}
+
+// A program, as its coach reaches it.
+pub data Program { coach: TestClient, path: Text }
+
+pub fn add_program(coach: TestClient, phrases: [Int]) -> Program {
+  id = coach.post("/programs", named("free dance")).int_at("id")
+  program = Program { coach, path: "/programs/{id}" }
+  expect program.splice(0, 0, phrases).status() == 200
+  program
+}
+
+pub fn Program.draft(self) -> Reply { @coach.get("{@path}/draft") }
+
+data Inserted is json.Json { phrase_id: Int, is_mirrored: Bool }
+
+// A negative id stands for that phrase mirrored.
+pub fn Program.splice_json(self, at: Int, remove: Int, phrases: [Int]) -> Text {
+  insert = phrases.map(id => Inserted { phrase_id: id.abs(), is_mirrored: id < 0 })
+  revision = @draft().int_at("revision")
+  json.object()
+    .put("revision", revision)
+    .put("at", at)
+    .put("remove", remove)
+    .put("insert", insert)
+    .finish()
+}
+
+pub fn Program.splice(self, at: Int, remove: Int, phrases: [Int]) -> Reply {
+  @coach.post("{@path}/splices", @splice_json(at, remove, phrases))
+}
+
+// Returns one field of each item in a list, separated by spaces.
+pub fn column(reply: Reply, list: Str, field: Str) -> Text {
+  List.filled_by(reply.int_at("{list}.size"), at => reply.text_at("{list}.{at}.{field}")).join(" ")
 }

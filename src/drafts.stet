@@ -1,0 +1,46 @@
+// Loads and saves programs. Every change to a draft goes through `save`.
+import error
+import json
+import sql { Row }
+import server/db { Tx }
+import ./access { Coach }
+import ./draft { Draft, max_sections, max_steps }
+import ./revision
+
+pub data Program is Row { id: Int, revision: Int, name: Text, draft: json.AsText<Draft> }
+
+pub fn find(edit tx: Tx, coach: Coach, id: Int) -> Program {
+  error.found(tx.find<Program>(access.programs(coach), id))
+}
+
+pub fn find_to_change(edit tx: Tx, coach: Coach, id: Int, seen: Int) -> Program {
+  program = find(edit tx, coach, id)
+  revision.check_current(seen, program.revision)
+  program
+}
+
+// Returns the program as `save` would leave it.
+pub fn revised(program: Program, take draft: Draft) -> Program {
+  if draft.is_too_long() {
+    fail error.conflict(
+      "Program {program.id} would have over {max_sections} sections, or {max_steps} steps for a partner.",
+      code: "too_long",
+    )
+  }
+
+  Program { ..program, revision: program.revision + 1, draft: json.AsText(draft) }
+}
+
+data PhraseUse is Row { program_id: Int, phrase_id: Int }
+
+pub fn save(edit tx: Tx, coach: Coach, before: Program, take draft: Draft) -> Program {
+  if draft == before.draft.value { return before }
+  after = revised(before, draft)
+  tx.save(access.programs(coach), before, after)
+
+  used = Set.of(after.draft.value.sections.map(section => section.phrase_id))
+  uses = access.phrase_uses(coach)
+  tx.execute("delete from {uses} where program_id = {before.id}")
+  _ = tx.insert_all(uses, used.map(phrase_id => PhraseUse { program_id: before.id, phrase_id }))
+  after
+}

@@ -1,0 +1,92 @@
+// The routes by which a coach builds a program.
+import error
+import json { Json }
+import sql { Row }
+import server/db { Page, Tx }
+import server/http { Created }
+import server/owned
+import server/row
+import server/verbs { Verbs }
+import ./access { Coach }
+import ./draft { Draft, Use, max_sections }
+import ./draft_view { DraftView }
+import ./drafts { Program }
+import ./library
+import ./names { Name }
+import ./quota
+
+pub fn add_routes(edit router: http.Router<Text>) {
+  router.change("POST /programs", add)
+  router.read("GET /programs", list)
+  router.change("DELETE /programs/:id", remove)
+  router.query("GET /programs/:id/draft", show_draft)
+  router.change("POST /programs/:id/splices", splice)
+  router.query("POST /programs/:id/splices/preview", preview_splice)
+}
+
+data NewProgram is Json { name: Name }
+
+fn add(coach: Coach, edit tx: Tx, new: NewProgram) -> Created<DraftView> {
+  programs = access.programs(coach)
+  quota.check_room(:programs, tx.one<Int>("select count(*) from {programs}"))
+  program = row.required(tx.execute_one<Program>("""
+    insert into {programs} (coach_id, name, draft)
+    values ({coach.id}, {new.name}, {json.AsText(Draft())}) returning *
+    """))
+
+  Created(draft_view.of(program))
+}
+
+data Summary is Json, Row { id: Int, name: Text }
+
+fn list(coach: Coach, paging: owned.Wanted<100>) -> Page<Summary> {
+  db.page<Summary>(access.programs(coach), "id", paging.page())
+}
+
+fn remove(coach: Coach, edit tx: Tx, id: Int) {
+  tx.must_change("delete from {access.programs(coach)} where id = {id}")
+}
+
+fn show_draft(coach: Coach, edit tx: Tx, id: Int) -> DraftView {
+  draft_view.of(drafts.find(edit tx, coach, id))
+}
+
+// ## Splicing
+
+data Inserted is Json { phrase_id: Int, is_mirrored: Bool = false }
+type Insertion = List<Inserted> where it.size <= max_sections
+
+// Removes `remove` sections, starting with the one at `at`, and puts `insert` in their place.
+data Splice is Json { revision: Int, at: Size, remove: Size = 0, insert: Insertion = [] }
+
+fn spliced(edit tx: Tx, coach: Coach, draft: Draft, wanted: Splice) -> Draft {
+  if wanted.at + wanted.remove > draft.sections.size {
+    fail error.bad_request(
+      "The draft has only {draft.sections.size} sections.",
+      code: "no_such_passage",
+    )
+  }
+
+  var uses = List<Use>()
+  for Inserted { phrase_id, is_mirrored } in wanted.insert {
+    uses.push(Use { phrase_id, is_mirrored, phrase: library.steps_of(edit tx, coach, phrase_id) })
+  }
+
+  draft.spliced(wanted.at, wanted.at + wanted.remove, uses) catch _ {
+    fail error.conflict(
+      "The passage repeats a step, and only some of the repeats would stay. Remove the others first.",
+      code: "ambiguous_passage",
+    )
+  }
+}
+
+fn splice(coach: Coach, edit tx: Tx, id: Int, wanted: Splice) -> DraftView {
+  program = drafts.find_to_change(edit tx, coach, id, wanted.revision)
+  draft = spliced(edit tx, coach, program.draft.value, wanted)
+  draft_view.of(drafts.save(edit tx, coach, program, draft))
+}
+
+fn preview_splice(coach: Coach, edit tx: Tx, id: Int, wanted: Splice) -> DraftView {
+  program = drafts.find_to_change(edit tx, coach, id, wanted.revision)
+  draft_view.of(drafts.revised(program, spliced(edit tx, coach, program.draft.value, wanted)))
+}
