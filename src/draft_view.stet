@@ -1,11 +1,14 @@
 // What a coach is shown of a draft.
 import json { Json }
+import server/db { Tx }
 import server/row_ids { Id }
-import ./access { Programs }
-import ./draft { Section }
+import ./access { Coach, Phrases, Programs }
+import ./draft { Draft, Section }
 import ./drafts { Program }
-import ./moves { Beats }
-import ./pair { Pair }
+import ./library
+import ./moves { Beats, Stance }
+import ./pair { Pair, each_partner }
+import ./seams { Aspect }
 import ./timing { Timed }
 
 pub data DraftView is Json {
@@ -15,18 +18,49 @@ pub data DraftView is Json {
   beats: Pair<Beats>,
   sections: List<Section>,
   steps: Pair<List<Timed>>,
+  breaks: List<Break>,
 }
 
 pub DraftView is row_ids.Searchable { skip steps }
 
-pub fn of(program: Program) -> DraftView {
+pub data Break is Json {
+  at: Int,
+  ends: Pair<Stance>,
+  starts: Pair<Stance>,
+  disagree: Pair<List<Aspect>>,
+  links: List<Offer>,
+}
+
+pub data Offer is Json { phrase_id: Id<Phrases>, name: Text, is_mirrored: Bool, beats: Pair<Beats> }
+
+fn breaks(edit tx: Tx, coach: Coach, draft: Draft, totals: Pair<Beats>) -> List<Break> {
+  broken = seams.broken_seams(draft)
+  if broken.is_empty() { return [] }
+  links = library.links(edit tx, coach)
+  broken.map(seam => Break {
+    at: seam.at,
+    ends: seam.ends,
+    starts: seam.starts,
+    disagree: each_partner(who => seams.disagreements(seam.ends.of(who), seam.starts.of(who))),
+    links: seams.offers(seam, totals, links).map(link => Offer {
+      phrase_id: Id(link.phrase_id),
+      name: link.name,
+      is_mirrored: link.is_mirrored,
+      beats: link.beats,
+    }),
+  })
+}
+
+pub fn of(edit tx: Tx, coach: Coach, program: Program) -> DraftView {
   draft = program.draft.value
+  beats = draft.tracks.map(track => timing.total_beats(track.steps))
   DraftView {
     id: Id(program.id),
     revision: program.revision,
     name: program.name,
-    beats: draft.tracks.map(track => timing.total_beats(track.steps)),
+    beats,
     sections: draft.sections,
     steps: draft.tracks.map(track => timing.timed(track.steps)),
+    breaks: breaks(edit tx, coach, draft, beats),
   }
 }

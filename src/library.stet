@@ -15,6 +15,7 @@ import ./pair { Pair, Partner }
 import ./phrase { Part, Phrase, PhraseStep, PhraseStepId, max_phrase_steps }
 import ./quota
 import ./revision as revisions { Seen }
+import ./seams
 
 pub fn add_routes(edit router: http.Router<Text>) {
   router.change("POST /phrases", add)
@@ -36,6 +37,11 @@ fn find(edit tx: Tx, coach: Coach, id: Int) -> Entry {
 
 pub fn steps_of(edit tx: Tx, coach: Coach, id: Int) -> Phrase {
   find(edit tx, coach, id).steps.value
+}
+
+pub fn links(edit tx: Tx, coach: Coach) -> List<seams.Link> {
+  entries = tx.all<Entry>("select * from {access.phrases(coach)} where is_link order by id")
+  entries.flat_map(entry => seams.both_ways(entry.id, entry.name, entry.steps.value))
 }
 
 data Summary is Json, Row { id: Int, revision: Int, name: Text, is_link: Bool }

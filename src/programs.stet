@@ -34,7 +34,7 @@ fn add(coach: Coach, edit tx: Tx, new: NewProgram) -> Created<DraftView> {
     values ({coach.id}, {new.name}, {json.AsText(Draft())}) returning *
     """))
 
-  Created(draft_view.of(program))
+  Created(draft_view.of(edit tx, coach, program))
 }
 
 data Summary is Json, Row { id: Int, name: Text }
@@ -48,7 +48,8 @@ fn remove(coach: Coach, edit tx: Tx, id: Int) {
 }
 
 fn show_draft(coach: Coach, edit tx: Tx, id: Int) -> DraftView {
-  draft_view.of(drafts.find(edit tx, coach, id))
+  program = drafts.find(edit tx, coach, id)
+  draft_view.of(edit tx, coach, program)
 }
 
 // ## Splicing
@@ -83,10 +84,12 @@ fn spliced(edit tx: Tx, coach: Coach, draft: Draft, wanted: Splice) -> Draft {
 fn splice(coach: Coach, edit tx: Tx, id: Int, wanted: Splice) -> DraftView {
   program = drafts.find_to_change(edit tx, coach, id, wanted.revision)
   draft = spliced(edit tx, coach, program.draft.value, wanted)
-  draft_view.of(drafts.save(edit tx, coach, program, draft))
+  saved = drafts.save(edit tx, coach, program, draft)
+  draft_view.of(edit tx, coach, saved)
 }
 
 fn preview_splice(coach: Coach, edit tx: Tx, id: Int, wanted: Splice) -> DraftView {
   program = drafts.find_to_change(edit tx, coach, id, wanted.revision)
-  draft_view.of(drafts.revised(program, spliced(edit tx, coach, program.draft.value, wanted)))
+  draft = spliced(edit tx, coach, program.draft.value, wanted)
+  draft_view.of(edit tx, coach, drafts.revised(program, draft))
 }

@@ -57,6 +57,10 @@ pub fn add_phrase(coach: TestClient, steps: Str) -> Int {
   coach.post("/phrases", phrase_json(`"name":"opening"`, steps, steps)).int_at("id")
 }
 
+pub fn add_link(coach: TestClient, steps: Str) -> Int {
+  coach.post("/phrases", phrase_json(`"name":"link","is_link":true`, steps, steps)).int_at("id")
+}
+
 // A program, as its coach reaches it.
 pub data Program { coach: TestClient, path: Text }
 

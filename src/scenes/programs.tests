@@ -1,7 +1,7 @@
 import keys
 import tasks
 import server/scenarios
-import ./clients { add_coach, add_phrase, add_program, column, fake_keys, with_server }
+import ./clients { add_coach, add_link, add_phrase, add_program, column, fake_keys, with_server }
 
 with scenarios
 with Keys, keys.KeyChecks = fake_keys()
@@ -73,5 +73,20 @@ test "of two splices at once, one is told to read the draft again" {
     body = program.splice_json(0, 1, [])
     statuses = tasks.map_index(2, _ => ann.post("{program.path}/splices", body).status())
     expect statuses.sorted() == [200, 409] and program.draft().int_at("sections.size") == 1
+  })
+}
+
+test "where the ends disagree, the coach's own linking moves are offered, and one mends it" {
+  with_server(() => {
+    ann = add_coach("ann")
+    link = add_link(ann, "L>r:2")
+    _ = (add_link(ann, "R>R:1"), add_phrase(ann, "R>l:1"), add_link(add_coach("bo"), "R>l:1"))
+    program = add_program(ann, [add_phrase(ann, "L>R:1"), add_phrase(ann, "l>l:1")])
+    broken = program.draft()
+    expect column(broken, "breaks", "at") == "1"
+    expect broken.json_at("breaks.0.disagree.follow") == `["foot","direction"]`
+    expect column(broken, "breaks.0.links", "phrase_id") == "{link}"
+    expect broken.json_at("breaks.0.links.0.is_mirrored") == "true"
+    expect program.splice(1, 0, [-link]).int_at("breaks.size") == 0
   })
 }

@@ -1,0 +1,91 @@
+// Where one phrase meets the next, and the linking moves that would join them if they disagree.
+import json { Json }
+import ./draft { Draft }
+import ./moves { Beats, Stance }
+import ./pair { Pair, each_partner }
+import ./phrase { Part, Phrase }
+
+// How the partners end one section, and how they start the one at `at`. That's also the position
+// at which to splice in a linking move.
+pub data Seam { at: Int, ends: Pair<Stance>, starts: Pair<Stance> }
+
+// A phrase's own steps always connect, so a draft can only be broken at its seams.
+pub fn broken_seams(draft: Draft) -> List<Seam> {
+  var broken = List<Seam>()
+  for at in 1..draft.sections.size {
+    ends = each_partner(who => draft.tracks.of(who).steps[draft.start_of(at, who) - 1].move.end)
+    starts = each_partner(who => draft.tracks.of(who).steps[draft.start_of(at, who)].move.start)
+    if ends != starts { broken.push(Seam { at, ends, starts }) }
+  }
+
+  broken
+}
+
+pub type Aspect = foot | direction | hold
+pub Aspect is Json
+
+pub fn disagreements(end: Stance, start: Stance) -> List<Aspect> {
+  claim result.is_empty() == (end == start)
+
+  var aspects = List<Aspect>()
+  if end.foot != start.foot { aspects.push(:foot) }
+  if end.direction != start.direction { aspects.push(:direction) }
+  if end.hold != start.hold { aspects.push(:hold) }
+  aspects
+}
+
+// ## Linking moves
+
+// A linking move, one way round. `phrase` has already been mirrored if `is_mirrored` is true.
+pub data Link { phrase_id: Int, name: Text, is_mirrored: Bool, phrase: Phrase, beats: Pair<Beats> }
+
+// Returns a library's linking move as it's written, and its mirror image if that's different.
+pub fn both_ways(phrase_id: Int, name: Str, written: Phrase) -> List<Link> {
+  claim every link in result {
+    link.phrase_id == phrase_id and link.phrase == written.mirrored_if(link.is_mirrored)
+  }
+
+  beats = written.parts.map(part => part.sum(step => step.move.beats))
+  plain = Link { phrase_id, name, is_mirrored: false, phrase: written, beats }
+  mirrored = Link { phrase_id, name, is_mirrored: true, phrase: written.mirrored(), beats }
+  if mirrored.phrase == written { [plain] } else { [plain, mirrored] }
+}
+
+fn part_fits(part: Part, end: Stance, start: Stance) -> Bool {
+  part[0].move.start == end and part[part.size - 1].move.end == start
+}
+
+fn Link.fits(self, seam: Seam) -> Bool {
+  part_fits(@phrase.parts.lead, seam.ends.lead, seam.starts.lead)
+    and part_fits(@phrase.parts.follow, seam.ends.follow, seam.starts.follow)
+}
+
+spec fn joins(link: Link, seam: Seam) -> Bool {
+  Pair { lead, follow } = link.phrase.parts
+  seam.ends.lead == lead[0].move.start
+    and lead[lead.size - 1].move.end == seam.starts.lead
+    and seam.ends.follow == follow[0].move.start
+    and follow[follow.size - 1].move.end == seam.starts.follow
+}
+
+pub const max_offers = 5
+
+// Returns the links that join a seam. Those that leave the partners' total beats closest come
+// first, and then the shortest. `totals` are their beats without a link.
+pub fn offers(seam: Seam, totals: Pair<Beats>, links: [Link]) -> List<read Link> {
+  claim every offer in result { links.has(offer) and joins(offer, seam) }
+  claim result.size == min(links.count(link => joins(link, seam)), max_offers)
+
+  var fitting = List<read Link>()
+  for link in links {
+    if link.fits(seam) { fitting.push(link) }
+  }
+
+  fitting.sort_by(link => {
+    gap = totals.lead + link.beats.lead - totals.follow - link.beats.follow
+    (gap.abs(), link.beats.lead + link.beats.follow)
+  })
+
+  fitting.truncate(max_offers)
+  fitting
+}
