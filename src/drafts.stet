@@ -1,13 +1,17 @@
 // Loads and saves programs. Every change to a draft goes through `save`.
 import error
-import json
+import json { Json }
 import sql { Row }
 import server/db { Tx }
-import ./access { Coach }
+import server/row_ids { Id }
+import ./access { Coach, Programs }
 import ./draft { Draft, max_sections, max_steps }
+import ./phrase { Phrase }
 import ./revision
 
 pub data Program is Row { id: Int, revision: Int, name: Text, draft: json.AsText<Draft> }
+
+pub data Summary is Json, Row { id: Id<Programs>, revision: Int, name: Text }
 
 pub fn find(edit tx: Tx, coach: Coach, id: Int) -> Program {
   error.found(tx.find<Program>(access.programs(coach), id))
@@ -43,4 +47,22 @@ pub fn save(edit tx: Tx, coach: Coach, before: Program, take draft: Draft) -> Pr
   tx.execute("delete from {uses} where program_id = {before.id}")
   _ = tx.insert_all(uses, used.map(phrase_id => PhraseUse { program_id: before.id, phrase_id }))
   after
+}
+
+pub fn using(coach: Coach, phrase_id: Int) -> sql.Rows<Programs> {
+  uses = access.phrase_uses(coach)
+  access.programs(coach)
+    .where(
+      "id in (select used.program_id from {uses.read_only()} used where used.phrase_id = {phrase_id})"
+    )
+    .read_only()
+}
+
+// Gives a phrase's new steps to every draft that uses it. If one can't take them, none does.
+pub fn update_phrase(edit tx: Tx, coach: Coach, phrase_id: Int, edited: Phrase) {
+  // They're loaded one at a time, since each may be large.
+  for id in tx.all<Int>("select id from {using(coach, phrase_id)} order by id") {
+    program = find(edit tx, coach, id)
+    _ = save(edit tx, coach, program, program.draft.value.with_phrase(phrase_id, edited))
+  }
 }

@@ -9,6 +9,7 @@ import server/row
 import server/row_ids { Id }
 import server/verbs { Verbs }
 import ./access { Coach, Phrases }
+import ./drafts
 import ./moves { Move }
 import ./names { Name }
 import ./pair { Pair, Partner }
@@ -57,6 +58,7 @@ data PhraseView is Json {
   is_link: Bool,
   lead: Part,
   follow: Part,
+  used_by: List<drafts.Summary>,
 }
 
 PhraseView is row_ids.Searchable { skip lead, follow }
@@ -64,7 +66,17 @@ PhraseView is row_ids.Searchable { skip lead, follow }
 fn show(coach: Coach, edit tx: Tx, id: Int) -> PhraseView {
   Entry { revision, name, is_link, steps, .. } = find(edit tx, coach, id)
   parts = steps.value.parts
-  PhraseView { id: Id(id), revision, name, is_link, lead: parts.lead, follow: parts.follow }
+  used_by =
+    tx.all<drafts.Summary>("select id, revision, name from {drafts.using(coach, id)} order by id")
+  PhraseView {
+    id: Id(id),
+    revision,
+    name,
+    is_link,
+    lead: parts.lead,
+    follow: parts.follow,
+    used_by,
+  }
 }
 
 // ## Writing
@@ -143,8 +155,9 @@ fn find_to_change(edit tx: Tx, coach: Coach, id: Int, seen: Int) -> Entry {
   entry
 }
 
-fn save(edit tx: Tx, coach: Coach, before: Entry, take after: Entry) -> PhraseView {
+fn save(edit tx: Tx, coach: Coach, before: Entry, after: Entry) -> PhraseView {
   tx.save(access.phrases(coach), before, Entry { ..after, revision: before.revision + 1 })
+  drafts.update_phrase(edit tx, coach, before.id, after.steps.value)
   show(coach, edit tx, before.id)
 }
 

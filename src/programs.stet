@@ -1,7 +1,6 @@
 // The routes by which a coach builds a program.
 import error
 import json { Json }
-import sql { Row }
 import server/db { Page, Tx }
 import server/http { Created }
 import server/owned
@@ -10,7 +9,7 @@ import server/verbs { Verbs }
 import ./access { Coach }
 import ./draft { Draft, Use, max_sections }
 import ./draft_view { DraftView }
-import ./drafts { Program }
+import ./drafts { Program, Summary }
 import ./library
 import ./names { Name }
 import ./quota
@@ -36,8 +35,6 @@ fn add(coach: Coach, edit tx: Tx, new: NewProgram) -> Created<DraftView> {
 
   Created(draft_view.of(edit tx, coach, program))
 }
-
-data Summary is Json, Row { id: Int, name: Text }
 
 fn list(coach: Coach, paging: owned.Wanted<100>) -> Page<Summary> {
   db.page<Summary>(access.programs(coach), "id", paging.page())

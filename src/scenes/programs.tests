@@ -1,7 +1,9 @@
 import keys
 import tasks
 import server/scenarios
-import ./clients { add_coach, add_link, add_phrase, add_program, column, fake_keys, with_server }
+import ./clients {
+  add_coach, add_link, add_phrase, add_program, column, fake_keys, phrase_json, with_server,
+}
 
 with scenarios
 with Keys, keys.KeyChecks = fake_keys()
@@ -88,5 +90,52 @@ test "where the ends disagree, the coach's own linking moves are offered, and on
     expect column(broken, "breaks.0.links", "phrase_id") == "{link}"
     expect broken.json_at("breaks.0.links.0.is_mirrored") == "true"
     expect program.splice(1, 0, [-link]).int_at("breaks.size") == 0
+  })
+}
+
+test "editing a shared phrase reaches each draft that uses it, and none that uses a copy" {
+  with_server(() => {
+    ann = add_coach("ann")
+    (turn, glide) = (add_phrase(ann, "L>R:1"), add_phrase(ann, "R>R:4"))
+    copied = ann.post("/phrases/{turn}/copies", `{"name":"kept"}`).int_at("id")
+    (first, second) = (add_program(ann, [turn, glide]), add_program(ann, [turn, -turn]))
+    other = add_program(ann, [copied])
+    before = other.draft()
+
+    kept = ann.get("/phrases/{turn}").int_at("lead.0.id")
+    edited = ann.put("/phrases/{turn}", phrase_json(`"revision":1`, "{kept}=L>R:2 R>r:1", "L>R:3"))
+    expect column(edited, "used_by", "revision") == "3 3"
+    expect column(first.draft(), "steps.lead", "id") == "1 3 2"
+    expect column(first.draft(), "breaks", "disagree.lead.0") == "direction"
+    expect column(second.draft(), "steps.lead", "move.end.foot") == "right right left left"
+    expect other.draft().body == before.body
+  })
+}
+
+test "an edit that would make one draft too long is refused for all" {
+  with_server(() => {
+    ann = add_coach("ann")
+    turn = add_phrase(ann, "L>L:1")
+    (short, _) = (add_program(ann, [turn]), add_program(ann, List.filled(32, turn)))
+    body = phrase_json(`"revision":1`, "L>L:1 ".repeat(32), "L>L:1")
+    expect ann.put("/phrases/{turn}", body).text_at("code") == "too_long"
+    expect short.draft().int_at("steps.lead.size") == 1
+    expect ann.get("/phrases/{turn}").int_at("revision") == 1
+  })
+}
+
+test "a phrase that's mirrored while it's being spliced in isn't left stale in the draft" {
+  with_server(() => {
+    ann = add_coach("ann")
+    (turn, program) = (add_phrase(ann, "L>R:1"), add_program(ann, []))
+    requests = [
+      ("{program.path}/splices", program.splice_json(0, 0, [turn])),
+      ("/phrases/{turn}/mirror", `{"revision":1}`),
+    ]
+
+    statuses =
+      simulate(only: [], () => tasks.map(requests, ((path, body)) => ann.post(path, body).status()))
+    expect statuses == [200, 200]
+    expect column(program.draft(), "steps.lead", "move.start.foot") == "right"
   })
 }
