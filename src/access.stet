@@ -116,3 +116,25 @@ PhraseUses is tables.OfMember {
 }
 
 pub fn phrase_uses(coach: Coach) -> sql.Writable<PhraseUses> { PhraseUses.writable(coach.owner) }
+
+fn visible(caller: SignedIn<Text>) -> sql.Writable<Programs, sql.Everyone> {
+  Programs.rows().where("coach_id = {account_id(caller)}")
+}
+
+// ## What belongs to a program
+
+pub type Versions {}
+
+Versions is tables.OfParent {
+  Parent = Programs
+  name = "version"
+  parent_column = "program_id"
+}
+
+pub fn versions(coach: Coach) -> sql.Writable<Versions, sql.Children> {
+  Versions.under(programs(coach).as_parents()).writable()
+}
+
+pub fn visible_versions(caller: SignedIn<Text>) -> sql.Rows<Versions> {
+  Versions.under(visible(caller).as_parents()).readable()
+}

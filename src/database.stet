@@ -1,5 +1,6 @@
 // The tables. Every statement in the program is checked against them.
 import server/db
+import server/db_rules
 import server/idempotency_sql
 
 pub type Migrations {}
@@ -59,5 +60,20 @@ pub Migrations is db.Schema {
         create index phrase_use_by_phrase on phrase_use (coach_id, phrase_id)
         """,
     ),
+    db.step(
+      "create_version",
+      """
+        alter table program
+          add status text not null default 'unfinished',
+          add latest_version bigint;
+        create table version (
+          program_id bigint not null references program on delete cascade,
+          number bigint not null,
+          approved_at timestamptz not null default now(),
+          steps jsonb not null,
+          primary key (program_id, number))
+        """,
+    ),
+    db_rules.on_update("version_is_final", "version", "false"),
   ]
 }

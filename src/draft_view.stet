@@ -4,7 +4,7 @@ import server/db { Tx }
 import server/row_ids { Id }
 import ./access { Coach, Phrases, Programs }
 import ./draft { Draft, Section }
-import ./drafts { Program }
+import ./drafts { Program, Status }
 import ./library
 import ./moves { Beats, Stance }
 import ./pair { Pair, each_partner }
@@ -15,6 +15,7 @@ pub data DraftView is Json {
   id: Id<Programs>,
   revision: Int,
   name: Text,
+  status: Status,
   beats: Pair<Beats>,
   sections: List<Section>,
   steps: Pair<List<Timed>>,
@@ -58,6 +59,7 @@ pub fn of(edit tx: Tx, coach: Coach, program: Program) -> DraftView {
     id: Id(program.id),
     revision: program.revision,
     name: program.name,
+    status: program.status,
     beats,
     sections: draft.sections,
     steps: draft.tracks.map(track => timing.timed(track.steps)),

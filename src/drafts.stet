@@ -5,13 +5,26 @@ import sql { Row }
 import server/db { Tx }
 import server/row_ids { Id }
 import ./access { Coach, Programs }
+import ./approved
 import ./draft { Draft, max_sections, max_steps }
 import ./phrase { Phrase }
 import ./revision
 
-pub data Program is Row { id: Int, revision: Int, name: Text, draft: json.AsText<Draft> }
+// A draft is ready if it could be approved, and approved if it hasn't changed since it was.
+pub type Status = unfinished | ready | approved
+pub Status is Json
+pub Status is Row
 
-pub data Summary is Json, Row { id: Id<Programs>, revision: Int, name: Text }
+pub data Program is Row {
+  id: Int,
+  revision: Int,
+  name: Text,
+  status: Status,
+  latest_version: Int?,
+  draft: json.AsText<Draft>,
+}
+
+pub data Summary is Json, Row { id: Id<Programs>, revision: Int, name: Text, status: Status }
 
 pub fn find(edit tx: Tx, coach: Coach, id: Int) -> Program {
   error.found(tx.find<Program>(access.programs(coach), id))
@@ -32,7 +45,8 @@ pub fn revised(program: Program, take draft: Draft) -> Program {
     )
   }
 
-  Program { ..program, revision: program.revision + 1, draft: json.AsText(draft) }
+  status: Status = if approved.fault(draft.tracks) is none { :ready } else { :unfinished }
+  Program { ..program, revision: program.revision + 1, status, draft: json.AsText(draft) }
 }
 
 data PhraseUse is Row { program_id: Int, phrase_id: Int }

@@ -66,8 +66,9 @@ PhraseView is row_ids.Searchable { skip lead, follow }
 fn show(coach: Coach, edit tx: Tx, id: Int) -> PhraseView {
   Entry { revision, name, is_link, steps, .. } = find(edit tx, coach, id)
   parts = steps.value.parts
-  used_by =
-    tx.all<drafts.Summary>("select id, revision, name from {drafts.using(coach, id)} order by id")
+  used_by = tx.all<drafts.Summary>(
+    "select id, revision, name, status from {drafts.using(coach, id)} order by id"
+  )
   PhraseView {
     id: Id(id),
     revision,

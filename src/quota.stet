@@ -5,6 +5,7 @@ pub table Quota | most: Int {
   skaters       | 1000
   phrases       | 1000
   programs      | 100
+  versions      | 1000  // In one program.
 }
 
 // `count` is the answer to a query that counts the rows that are there already.

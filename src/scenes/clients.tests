@@ -91,6 +91,13 @@ pub fn Program.splice(self, at: Int, remove: Int, phrases: [Int]) -> Reply {
   @coach.post("{@path}/splices", @splice_json(at, remove, phrases))
 }
 
+pub fn Program.approve(self) -> Reply {
+  @coach.post(
+    "{@path}/versions",
+    json.object().put("revision", @draft().int_at("revision")).finish(),
+  )
+}
+
 // Returns one field of each item in a list, separated by spaces.
 pub fn column(reply: Reply, list: Str, field: Str) -> Text {
   List.filled_by(reply.int_at("{list}.size"), at => reply.text_at("{list}.{at}.{field}")).join(" ")

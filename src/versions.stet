@@ -1,0 +1,82 @@
+// Approving a draft keeps it as a version, which never changes.
+import error
+import json { Json }
+import sql { Row }
+import server/db { Tx }
+import server/http { Created, SignedIn }
+import server/verbs { Verbs }
+import ./access { Coach }
+import ./approved { Approved, Fault }
+import ./drafts { Program }
+import ./moves { Beats }
+import ./pair { Pair }
+import ./quota
+import ./revision { Seen }
+import ./timing { Timed }
+
+pub fn add_routes(edit router: http.Router<Text>) {
+  router.change("POST /programs/:id/versions", approve)
+  router.query("GET /programs/:id/versions/:number", show)
+}
+
+pub data Version is Row { number: Int, approved_at: Moment, steps: json.AsText<Approved> }
+
+pub fn find(edit tx: Tx, caller: SignedIn<Text>, program_id: Int, number: Int) -> Version {
+  error.found(tx.one<Version>("""
+    select number, approved_at, steps from {access.visible_versions(caller)}
+    where program_id = {program_id} and number = {number}
+    """))
+}
+
+fn refusal(fault: Fault) -> error.Error {
+  match fault {
+    :no_steps => error.conflict("The draft has no steps.", code: "no_steps")
+    :not_connected =>
+      error.conflict("A step doesn't begin as the previous one ends.", code: "not_connected")
+    :uneven_beats => error.conflict("The partners' total beats differ.", code: "uneven_beats")
+  }
+}
+
+data Added is Json { number: Int }
+
+fn approve(coach: Coach, edit tx: Tx, id: Int, seen: Seen) -> Created<Added> {
+  program = drafts.find_to_change(edit tx, coach, id, seen.revision)
+  if program.status is :approved {
+    fail error.conflict("This draft has been approved already.", code: "already_approved")
+  }
+
+  steps = approved.approve(program.draft.value.tracks) catch fault { fail refusal(fault) }
+  earlier = program.latest_version else 0
+  quota.check_room(:versions, earlier)
+  number = earlier + 1
+  tx.execute("""
+    insert into {access.versions(coach).under_parent(id)} (number, steps)
+    values ({number}, {json.AsText(steps)})
+    """)
+
+  tx.save(access.programs(coach), program, Program {
+    ..program,
+    status: :approved,
+    latest_version: number,
+  })
+
+  Created(Added { number })
+}
+
+data VersionView is Json {
+  number: Int,
+  approved_at: Moment,
+  beats: Beats,
+  steps: Pair<List<Timed>>,
+}
+
+fn show(caller: SignedIn<Text>, edit tx: Tx, id: Int, number: Int) -> VersionView {
+  version = find(edit tx, caller, id, number)
+  tracks = version.steps.value.tracks
+  VersionView {
+    number,
+    approved_at: version.approved_at,
+    beats: timing.total_beats(tracks.lead.steps),
+    steps: tracks.map(track => timing.timed(track.steps)),
+  }
+}
