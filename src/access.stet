@@ -118,7 +118,13 @@ PhraseUses is tables.OfMember {
 pub fn phrase_uses(coach: Coach) -> sql.Writable<PhraseUses> { PhraseUses.writable(coach.owner) }
 
 fn visible(caller: SignedIn<Text>) -> sql.Writable<Programs, sql.Everyone> {
-  Programs.rows().where("coach_id = {account_id(caller)}")
+  me = account_id(caller)
+  Programs.rows().where_any(["coach_id = {me}", "lead_id = {me}", "follow_id = {me}"])
+}
+
+// Those that the caller coaches or skates.
+pub fn visible_programs(caller: SignedIn<Text>) -> sql.Rows<Programs> {
+  visible(caller).read_only()
 }
 
 // ## What belongs to a program

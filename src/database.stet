@@ -75,5 +75,20 @@ pub Migrations is db.Schema {
         """,
     ),
     db_rules.on_update("version_is_final", "version", "false"),
+    db.step(
+      "add_program_skaters",
+      """
+        alter table account add unique (coach_id, id);
+        drop index account_by_coach;
+        alter table program
+          add lead_id bigint,
+          add follow_id bigint,
+          add foreign key (coach_id, lead_id) references account (coach_id, id),
+          add foreign key (coach_id, follow_id) references account (coach_id, id),
+          add constraint partners_differ check (lead_id <> follow_id);
+        create index program_by_lead on program (lead_id, id);
+        create index program_by_follow on program (follow_id, id)
+        """,
+    ),
   ]
 }

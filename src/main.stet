@@ -14,12 +14,14 @@ import ./accounts
 import ./database
 import ./library
 import ./programs
+import ./roster
 import ./versions
 
 fn add_routes(edit router: http.Router<Text>) {
   accounts.add_routes(edit router)
   library.add_routes(edit router)
   programs.add_routes(edit router)
+  roster.add_routes(edit router)
   versions.add_routes(edit router)
   router.health("/healthz", () => true)
 }

@@ -1,22 +1,20 @@
 // The routes by which a coach builds a program.
 import error
 import json { Json }
-import server/db { Page, Tx }
+import server/db { Tx }
 import server/http { Created }
-import server/owned
 import server/row
 import server/verbs { Verbs }
 import ./access { Coach }
 import ./draft { Draft, Use, max_sections }
 import ./draft_view { DraftView }
-import ./drafts { Program, Summary }
+import ./drafts { Program }
 import ./library
 import ./names { Name }
 import ./quota
 
 pub fn add_routes(edit router: http.Router<Text>) {
   router.change("POST /programs", add)
-  router.read("GET /programs", list)
   router.change("DELETE /programs/:id", remove)
   router.query("GET /programs/:id/draft", show_draft)
   router.change("POST /programs/:id/splices", splice)
@@ -34,10 +32,6 @@ fn add(coach: Coach, edit tx: Tx, new: NewProgram) -> Created<DraftView> {
     """))
 
   Created(draft_view.of(edit tx, coach, program))
-}
-
-fn list(coach: Coach, paging: owned.Wanted<100>) -> Page<Summary> {
-  db.page<Summary>(access.programs(coach), "id", paging.page())
 }
 
 fn remove(coach: Coach, edit tx: Tx, id: Int) {

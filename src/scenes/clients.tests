@@ -98,6 +98,13 @@ pub fn Program.approve(self) -> Reply {
   )
 }
 
+pub fn Program.set_skaters(self, lead: Int, follow: Int) -> Reply {
+  @coach.put(
+    "{@path}/skaters",
+    json.object().put("lead_id", lead).put("follow_id", follow).finish(),
+  )
+}
+
 // Returns one field of each item in a list, separated by spaces.
 pub fn column(reply: Reply, list: Str, field: Str) -> Text {
   List.filled_by(reply.int_at("{list}.size"), at => reply.text_at("{list}.{at}.{field}")).join(" ")
