@@ -43,13 +43,15 @@ pub fn account_id(caller: SignedIn<Text>) -> Int {
   caller.id.to_int() else panic("sign_in only returns numbers as ids")
 }
 
+pub fn is_coach(caller: SignedIn<Text>) -> Bool { caller.role == Int(Role.coach) }
+
 // A caller who is a coach. The admin isn't one.
 pub check Coach { pub readonly id: Int, owner: auth.Owner }
 
 pub Coach is verbs.Caller<Text> {
   checks = ["coach"]
   fn admit(take by: SignedIn<Text>, _given: (), edit _tx: verbs.NoDatabase) -> Coach {
-    if by.role != Int(Role.coach) { fail error.forbidden("Only a coach can do this.") }
+    if not is_coach(by) { fail error.forbidden("Only a coach can do this.") }
     Coach { id: account_id(by), owner: by.owner() }
   }
 }
@@ -143,4 +145,42 @@ pub fn versions(coach: Coach) -> sql.Writable<Versions, sql.Children> {
 
 pub fn visible_versions(caller: SignedIn<Text>) -> sql.Rows<Versions> {
   Versions.under(visible(caller).as_parents()).readable()
+}
+
+// Each row is one piece of feedback.
+pub type Comments {}
+
+Comments is tables.OfParent {
+  Parent = Programs
+  name = "feedback"
+  parent_column = "program_id"
+  author_column = "author_id"
+  fixed = ["partner", "step_id"]
+}
+
+pub Comments is row_ids.Table {
+  Key = Int
+  fn column() -> row_ids.Column { Comments.whole(Programs.whole()).ids_in("id") }
+}
+
+pub fn comments(coach: Coach) -> sql.Rows<Comments> {
+  Comments.under(programs(coach).as_parents()).readable()
+}
+
+pub fn visible_comments(caller: SignedIn<Text>) -> sql.Rows<Comments> {
+  Comments.under(visible(caller).as_parents()).readable()
+}
+
+pub fn own_comments(caller: SignedIn<Text>) -> sql.Writable<Comments, sql.Children> {
+  Comments.under(visible(caller).as_parents()).mine(caller.owner())
+}
+
+// A coach may delete anyone's feedback on their program, and a skater only their own.
+pub fn delete_comment(caller: SignedIn<Text>, program_id: Int, id: Int) -> sql.Statement {
+  if is_coach(caller) {
+    all = Comments.under(visible(caller).as_parents()).by_anyone()
+    return "delete from {all} where program_id = {program_id} and id = {id}"
+  }
+
+  "delete from {own_comments(caller)} where program_id = {program_id} and id = {id}"
 }

@@ -90,5 +90,20 @@ pub Migrations is db.Schema {
         create index program_by_follow on program (follow_id, id)
         """,
     ),
+    db.step(
+      "create_feedback",
+      """
+        create table feedback (
+          id bigserial primary key,
+          program_id bigint not null references program on delete cascade,
+          author_id bigint not null references account,
+          created_at timestamptz not null default now(),
+          partner text not null,
+          step_id bigint not null,
+          written_for jsonb not null,
+          text text not null);
+        create index feedback_by_program on feedback (program_id, id)
+        """,
+    ),
   ]
 }

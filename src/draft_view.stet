@@ -5,6 +5,7 @@ import server/row_ids { Id }
 import ./access { Coach, Phrases, Programs }
 import ./draft { Draft, Section }
 import ./drafts { Program, Status }
+import ./feedback
 import ./library
 import ./moves { Beats, Stance }
 import ./pair { Pair, each_partner }
@@ -20,6 +21,7 @@ pub data DraftView is Json {
   sections: List<Section>,
   steps: Pair<List<Timed>>,
   breaks: List<Break>,
+  set_aside_feedback: List<Int>,
 }
 
 pub DraftView is row_ids.Searchable { skip steps }
@@ -64,5 +66,6 @@ pub fn of(edit tx: Tx, coach: Coach, program: Program) -> DraftView {
     sections: draft.sections,
     steps: draft.tracks.map(track => timing.timed(track.steps)),
     breaks: breaks(edit tx, coach, draft, beats),
+    set_aside_feedback: feedback.set_aside(edit tx, coach, program.id, draft.tracks),
   }
 }

@@ -12,6 +12,7 @@ import server/http
 import ./access { Role }
 import ./accounts
 import ./database
+import ./feedback
 import ./library
 import ./programs
 import ./roster
@@ -23,6 +24,7 @@ fn add_routes(edit router: http.Router<Text>) {
   programs.add_routes(edit router)
   roster.add_routes(edit router)
   versions.add_routes(edit router)
+  feedback.add_routes(edit router)
   router.health("/healthz", () => true)
 }
 

@@ -26,7 +26,8 @@ pub data Stance is Json { foot: Foot, direction: Direction, hold: Hold }
 pub type Beats = Decimal(2)
 pub type Length = Beats where 0 < it <= 64
 
-pub data Move is Json { name: Name, start: Stance, end: Stance, beats: Length }
+pub data Move { name: Name, start: Stance, end: Stance, beats: Length }
+pub Move is Json { is_saved = true }
 
 table mirrored_foot(foot: Foot) -> Foot {
   :left  => :right

@@ -6,6 +6,7 @@ pub table Quota | most: Int {
   phrases       | 1000
   programs      | 100
   versions      | 1000  // In one program.
+  comments      | 1000  // By one author, in one program.
 }
 
 // `count` is the answer to a query that counts the rows that are there already.

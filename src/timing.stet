@@ -24,3 +24,5 @@ pub fn timed(steps: [Step]) -> List<Timed> {
 
   placed
 }
+
+pub fn find_step(steps: [Timed], id: Int) -> Timed? { steps.first_where(step => step.id == id) }

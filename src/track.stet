@@ -20,6 +20,8 @@ pub Track is Json
 
 pub fn Track.new() -> Track { Track {} }
 
+pub fn Track.has(self, id: Int) -> Bool { @steps.any(step => step.id == id) }
+
 // A step is skated several times in a passage and fewer times in its replacement, so there's no
 // telling which of them were meant to stay.
 pub data Ambiguous {}

@@ -12,7 +12,9 @@ import ./moves { Beats }
 import ./pair { Pair }
 import ./quota
 import ./revision { Seen }
+import ./roster
 import ./timing { Timed }
+import ./track { Track }
 
 pub fn add_routes(edit router: http.Router<Text>) {
   router.change("POST /programs/:id/versions", approve)
@@ -26,6 +28,19 @@ pub fn find(edit tx: Tx, caller: SignedIn<Text>, program_id: Int, number: Int) -
     select number, approved_at, steps from {access.visible_versions(caller)}
     where program_id = {program_id} and number = {number}
     """))
+}
+
+// A coach works on the draft, and a skater on the latest version.
+pub fn tracks_shown_to(caller: SignedIn<Text>, edit tx: Tx, program_id: Int) -> Pair<Track> {
+  if access.is_coach(caller) {
+    return error.found(
+      tx.find<Program>(access.visible_programs(caller), program_id)
+    ).draft.value.tracks
+  }
+
+  latest = roster.find(caller, edit tx, program_id).latest_version
+    else return Pair { lead: Track(), follow: Track() }
+  find(edit tx, caller, program_id, latest).steps.value.tracks
 }
 
 fn refusal(fault: Fault) -> error.Error {

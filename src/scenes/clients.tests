@@ -105,6 +105,14 @@ pub fn Program.set_skaters(self, lead: Int, follow: Int) -> Reply {
   )
 }
 
+pub fn Program.comment(self, author: TestClient, partner: Str, step_id: Int) -> Reply {
+  body = json.object()
+    .put("partner", partner)
+    .put("step_id", step_id)
+    .put("text", "Bend, says {author.name}")
+  author.post("{@path}/feedback", body.finish())
+}
+
 // Returns one field of each item in a list, separated by spaces.
 pub fn column(reply: Reply, list: Str, field: Str) -> Text {
   List.filled_by(reply.int_at("{list}.size"), at => reply.text_at("{list}.{at}.{field}")).join(" ")

@@ -1,0 +1,86 @@
+import keys
+import server/scenarios
+import ./clients {
+  add_coach, add_phrase, add_program, add_skater, column, fake_keys, phrase_json, with_server,
+}
+
+with scenarios
+with Keys, keys.KeyChecks = fake_keys()
+
+test "feedback follows its step as that's moved and mirrored, and is set aside once it's removed" {
+  with_server(() => {
+    ann = add_coach("ann")
+    (turn, glide) = (add_phrase(ann, "L>R:1"), add_phrase(ann, "R>R:4"))
+    program = add_program(ann, [turn, glide])
+    id = program.comment(ann, "lead", 1).int_at("id")
+    list = "{program.path}/feedback"
+
+    _ = program.splice(0, 2, [glide, turn])
+    expect ann.get(list).text_at("items.0.step.beat") == "5.00"
+    expect column(ann.get(list), "items", "state") == "attached"
+
+    _ = program.splice(1, 1, [-turn])
+    expect column(ann.get(list), "items", "state") == "step_changed"
+
+    expect program.splice(1, 1, [glide]).json_at("set_aside_feedback") == "[{id}]"
+    expect ann.get(list).text_at("items.0.written_for.start.foot") == "left"
+
+    // The phrase's return is a new use of it.
+    _ = program.splice(0, 0, [turn])
+    expect column(ann.get(list), "items", "state") == "set_aside"
+    expect program.comment(ann, "lead", 1).text_at("code") == "no_such_step"
+  })
+}
+
+test "feedback stays with one use of a phrase, and passes to an edited copy that keeps its step" {
+  with_server(() => {
+    ann = add_coach("ann")
+    turn = add_phrase(ann, "L>R:1 R>L:1")
+    program = add_program(ann, [turn, turn])
+    for step in [1, 3, 4] { _ = program.comment(ann, "follow", step) }
+
+    copied = ann.post("/phrases/{turn}/copies", `{"name":"variation"}`)
+    (id, kept) = (copied.int_at("id"), copied.int_at("follow.1.id"))
+    _ = ann.put("/phrases/{id}", phrase_json(`"revision":1`, "L>L:4", "L>R:3 {kept}=R>L:1"))
+    _ = program.splice(1, 1, [id])
+
+    listed = ann.get("{program.path}/feedback")
+    expect column(listed, "items", "state") == "attached set_aside attached"
+    expect listed.text_at("items.2.step.beat") == "6.00"
+  })
+}
+
+test "a skater sees feedback against the approved steps" {
+  with_server(() => {
+    ann = add_coach("ann")
+    (tess, program) = (add_skater(ann, "tess"), add_program(ann, [add_phrase(ann, "L>R:1")]))
+    _ = program.set_skaters(add_skater(ann, "scott").id, tess.id)
+    expect program.comment(tess.client, "follow", 1).text_at("code") == "no_such_step"
+    _ = program.approve()
+    expect program.comment(tess.client, "follow", 1).int_at("author_id") == tess.id
+
+    _ = program.splice(0, 1, [add_phrase(ann, "R>L:1")])
+    _ = program.comment(ann, "follow", 2)
+    list = "{program.path}/feedback"
+    expect column(tess.client.get(list), "items", "state") == "attached"
+    _ = program.approve()
+    expect column(tess.client.get(list), "items", "state") == "set_aside attached"
+  })
+}
+
+test "a skater deletes their own feedback, and the coach anyone's" {
+  with_server(() => {
+    ann = add_coach("ann")
+    (tess, program) = (add_skater(ann, "tess"), add_program(ann, [add_phrase(ann, "L>R:1")]))
+    _ = (program.set_skaters(add_skater(ann, "scott").id, tess.id), program.approve())
+    paths = [ann, tess.client, tess.client].map(author => {
+      "{program.path}/feedback/{program.comment(author, "lead", 1).int_at("id")}"
+    })
+
+    expect tess.client.delete(paths[0]).status() == 404
+    expect tess.client.delete(paths[1]).status() == 204
+    expect add_coach("bo").delete(paths[2]).status() == 404
+    expect ann.delete(paths[2]).status() == 204
+    expect ann.get("{program.path}/feedback").int_at("items.size") == 1
+  })
+}
