@@ -105,5 +105,6 @@ pub Migrations is db.Schema {
         create index feedback_by_program on feedback (program_id, id)
         """,
     ),
+    db.step("add_version_accents", "alter table version add accents jsonb not null default '[]'"),
   ]
 }

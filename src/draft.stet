@@ -1,5 +1,6 @@
 // A program as its coach is working on it. Its steps needn't connect yet.
 import json { Json }
+import ./accents { Accents }
 import ./pair { Pair, Partner }
 import ./phrase { Phrase, PhraseStep }
 import ./track { Step, Track }
@@ -10,7 +11,11 @@ pub const max_steps = 1000  // For each partner.
 // One use of a phrase. `sizes` says how many steps it gives each partner.
 pub data Section is Json { phrase_id: Int, is_mirrored: Bool, sizes: Pair<u8> }
 
-pub type Draft { pub readonly sections: List<Section>, pub readonly tracks: Pair<Track> }
+pub type Draft {
+  pub readonly sections: List<Section>,
+  pub readonly tracks: Pair<Track>,
+  pub accents: Accents = [],
+}
   claim @sections.sum(section => section.sizes.lead) == @tracks.lead.steps.size
   claim @sections.sum(section => section.sizes.follow) == @tracks.follow.steps.size
 
@@ -41,6 +46,8 @@ spec fn begins_and_ends_with(steps: [Step], head: [Step], tail: [Step]) -> Bool 
 pub fn Draft.spliced(self, from: Size, to: Size, uses: [Use]) -> Draft {
   require from <= to <= @sections.size
 
+  claim if succeeds { result.accents == @accents }
+
   // Neither partner's steps change outside the passage.
   claim if succeeds {
     every partner: Partner {
@@ -70,6 +77,7 @@ pub fn Draft.spliced(self, from: Size, to: Size, uses: [Use]) -> Draft {
       lead: @tracks.lead.replaced(@start_of(from, :lead), @start_of(to, :lead), lead),
       follow: @tracks.follow.replaced(@start_of(from, :follow), @start_of(to, :follow), follow),
     },
+    accents: copy @accents,
   }
 }
 

@@ -3,6 +3,7 @@ import json { Json }
 import server/db { Tx }
 import server/row_ids { Id }
 import ./access { Coach, Phrases, Programs }
+import ./accents
 import ./draft { Draft, Section }
 import ./drafts { Program, Status }
 import ./feedback
@@ -21,10 +22,11 @@ pub data DraftView is Json {
   sections: List<Section>,
   steps: Pair<List<Timed>>,
   breaks: List<Break>,
+  accents: List<accents.Checked>,
   set_aside_feedback: List<Int>,
 }
 
-pub DraftView is row_ids.Searchable { skip steps }
+pub DraftView is row_ids.Searchable { skip steps, accents }
 
 pub data Break is Json {
   at: Int,
@@ -57,6 +59,7 @@ fn breaks(edit tx: Tx, coach: Coach, draft: Draft, totals: Pair<Beats>) -> List<
 pub fn of(edit tx: Tx, coach: Coach, program: Program) -> DraftView {
   draft = program.draft.value
   beats = draft.tracks.map(track => timing.total_beats(track.steps))
+  steps = draft.tracks.map(track => timing.timed(track.steps))
   DraftView {
     id: Id(program.id),
     revision: program.revision,
@@ -64,7 +67,8 @@ pub fn of(edit tx: Tx, coach: Coach, program: Program) -> DraftView {
     status: program.status,
     beats,
     sections: draft.sections,
-    steps: draft.tracks.map(track => timing.timed(track.steps)),
+    accents: draft.accents.map(accent => accents.check(accent, steps)),
+    steps,
     breaks: breaks(edit tx, coach, draft, beats),
     set_aside_feedback: feedback.set_aside(edit tx, coach, program.id, draft.tracks),
   }

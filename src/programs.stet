@@ -6,6 +6,7 @@ import server/http { Created }
 import server/row
 import server/verbs { Verbs }
 import ./access { Coach }
+import ./accents { Accents }
 import ./draft { Draft, Use, max_sections }
 import ./draft_view { DraftView }
 import ./drafts { Program }
@@ -19,6 +20,7 @@ pub fn add_routes(edit router: http.Router<Text>) {
   router.query("GET /programs/:id/draft", show_draft)
   router.change("POST /programs/:id/splices", splice)
   router.query("POST /programs/:id/splices/preview", preview_splice)
+  router.change("PUT /programs/:id/accents", set_accents)
 }
 
 data NewProgram is Json { name: Name }
@@ -83,4 +85,28 @@ fn preview_splice(coach: Coach, edit tx: Tx, id: Int, wanted: Splice) -> DraftVi
   program = drafts.find_to_change(edit tx, coach, id, wanted.revision)
   draft = spliced(edit tx, coach, program.draft.value, wanted)
   draft_view.of(edit tx, coach, drafts.revised(program, draft))
+}
+
+// ## Accents
+
+data NewAccents is Json { revision: Int, accents: Accents }
+
+fn set_accents(coach: Coach, edit tx: Tx, id: Int, new: NewAccents) -> DraftView {
+  program = drafts.find_to_change(edit tx, coach, id, new.revision)
+  var draft = program.draft.value
+  for at, accent in new.accents {
+    // One that has lost its step can be sent back, so that the coach can mend them one at a time.
+    is_known =
+      draft.accents.any(was => was.partner == accent.partner and was.step_id == accent.step_id)
+    if not (is_known or draft.tracks.of(accent.partner).has(accent.step_id)) {
+      fail error.conflict(
+        "accents[{at}] names a step that its partner doesn't have.",
+        code: "no_such_step",
+      )
+    }
+  }
+
+  draft.accents = new.accents
+  saved = drafts.save(edit tx, coach, program, draft)
+  draft_view.of(edit tx, coach, saved)
 }

@@ -6,6 +6,7 @@ import server/db { Tx }
 import server/http { Created, SignedIn }
 import server/verbs { Verbs }
 import ./access { Coach }
+import ./accents { Accent, Checked }
 import ./approved { Approved, Fault }
 import ./drafts { Program }
 import ./moves { Beats }
@@ -21,11 +22,19 @@ pub fn add_routes(edit router: http.Router<Text>) {
   router.query("GET /programs/:id/versions/:number", show)
 }
 
-pub data Version is Row { number: Int, approved_at: Moment, steps: json.AsText<Approved> }
+pub type SavedAccents = distinct List<Accent>
+pub SavedAccents is Json { is_saved = true }
+
+pub data Version is Row {
+  number: Int,
+  approved_at: Moment,
+  steps: json.AsText<Approved>,
+  accents: json.AsText<SavedAccents>,
+}
 
 pub fn find(edit tx: Tx, caller: SignedIn<Text>, program_id: Int, number: Int) -> Version {
   error.found(tx.one<Version>("""
-    select number, approved_at, steps from {access.visible_versions(caller)}
+    select number, approved_at, steps, accents from {access.visible_versions(caller)}
     where program_id = {program_id} and number = {number}
     """))
 }
@@ -60,13 +69,14 @@ fn approve(coach: Coach, edit tx: Tx, id: Int, seen: Seen) -> Created<Added> {
     fail error.conflict("This draft has been approved already.", code: "already_approved")
   }
 
-  steps = approved.approve(program.draft.value.tracks) catch fault { fail refusal(fault) }
+  draft = program.draft.value
+  steps = approved.approve(draft.tracks) catch fault { fail refusal(fault) }
   earlier = program.latest_version else 0
   quota.check_room(:versions, earlier)
   number = earlier + 1
   tx.execute("""
-    insert into {access.versions(coach).under_parent(id)} (number, steps)
-    values ({number}, {json.AsText(steps)})
+    insert into {access.versions(coach).under_parent(id)} (number, steps, accents)
+    values ({number}, {json.AsText(steps)}, {json.AsText(SavedAccents(copy draft.accents))})
     """)
 
   tx.save(access.programs(coach), program, Program {
@@ -83,15 +93,18 @@ data VersionView is Json {
   approved_at: Moment,
   beats: Beats,
   steps: Pair<List<Timed>>,
+  accents: List<Checked>,
 }
 
 fn show(caller: SignedIn<Text>, edit tx: Tx, id: Int, number: Int) -> VersionView {
   version = find(edit tx, caller, id, number)
   tracks = version.steps.value.tracks
+  steps = tracks.map(track => timing.timed(track.steps))
   VersionView {
     number,
     approved_at: version.approved_at,
     beats: timing.total_beats(tracks.lead.steps),
-    steps: tracks.map(track => timing.timed(track.steps)),
+    accents: version.accents.value.value.map(accent => accents.check(accent, steps)),
+    steps,
   }
 }

@@ -113,6 +113,16 @@ pub fn Program.comment(self, author: TestClient, partner: Str, step_id: Int) -> 
   author.post("{@path}/feedback", body.finish())
 }
 
+data Accent is json.Json { name: Text, beat: Int, partner: Text, step_id: Int }
+
+// Each is a beat, and the id of the lead's step that's meant for it.
+pub fn Program.set_accents(self, marks: [(Int, Int)]) -> Reply {
+  accents =
+    marks.map(((beat, step_id)) => Accent { name: "cymbal", beat, partner: "lead", step_id })
+  body = json.object().put("revision", @draft().int_at("revision")).put("accents", accents)
+  @coach.put("{@path}/accents", body.finish())
+}
+
 // Returns one field of each item in a list, separated by spaces.
 pub fn column(reply: Reply, list: Str, field: Str) -> Text {
   List.filled_by(reply.int_at("{list}.size"), at => reply.text_at("{list}.{at}.{field}")).join(" ")

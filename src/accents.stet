@@ -1,0 +1,38 @@
+// An accent is a moment in the music on which one partner's step is meant to start.
+import json { Json }
+import ./moves { Beats }
+import ./names { Name }
+import ./pair { Pair, Partner }
+import ./timing { Timed }
+
+pub type Beat = Beats where 1 <= it
+pub data Accent is Json { name: Name, beat: Beat, partner: Partner, step_id: Int }
+
+pub const max_accents = 200
+pub type Accents = List<Accent> where it.size <= max_accents
+
+pub type State = on_its_step | step_moved | step_removed
+
+// `step` is the intended one, with the beat on which it starts now.
+pub data Checked is Json { accent: Accent, state: State, step: Timed? }
+
+pub fn check(accent: Accent, steps: Pair<List<Timed>>) -> Checked {
+  spec own = steps.of(accent.partner)
+  claim result.accent == accent
+  claim (result.state is :step_removed) == not own.any(step => step.id == accent.step_id)
+  claim if result.state is :on_its_step {
+    own.any(step => step.id == accent.step_id and step.beat == accent.beat)
+  }
+
+  claim if result.state is :step_moved {
+    own.any(step => step.id == accent.step_id and step.beat != accent.beat)
+  }
+
+  step = timing.find_step(steps.of(accent.partner), accent.step_id)
+  state: State = match step {
+    none => :step_removed
+    some(found) => if found.beat == accent.beat { :on_its_step } else { :step_moved }
+  }
+
+  Checked { accent, state, step }
+}
