@@ -10,6 +10,7 @@ import server/http { SignedIn, Staff }
 import server/row_ids
 import server/tables
 import server/verbs
+import ./pair { Partner }
 
 // ## Callers
 
@@ -127,6 +128,20 @@ fn visible(caller: SignedIn<Text>) -> sql.Writable<Programs, sql.Everyone> {
 // Those that the caller coaches or skates.
 pub fn visible_programs(caller: SignedIn<Text>) -> sql.Rows<Programs> {
   visible(caller).read_only()
+}
+
+// This is all of a program's own row that a skater may write.
+pub fn mark_learned(
+  skater: SignedIn<Text>,
+  id: Int,
+  partner: Partner,
+  version: Int,
+) -> sql.Statement {
+  (me, all) = (account_id(skater), Programs.rows())
+  match partner {
+    :lead => "update {all} set lead_learned = {version} where id = {id} and lead_id = {me}"
+    :follow => "update {all} set follow_learned = {version} where id = {id} and follow_id = {me}"
+  }
 }
 
 // ## What belongs to a program

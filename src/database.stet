@@ -106,5 +106,9 @@ pub Migrations is db.Schema {
         """,
     ),
     db.step("add_version_accents", "alter table version add accents jsonb not null default '[]'"),
+    db.step(
+      "add_program_learned",
+      "alter table program add lead_learned bigint, add follow_learned bigint",
+    ),
   ]
 }

@@ -10,8 +10,10 @@ import ./feedback
 import ./library
 import ./moves { Beats, Stance }
 import ./pair { Pair, each_partner }
+import ./relearn { Changes }
 import ./seams { Aspect }
 import ./timing { Timed }
+import ./versions
 
 pub data DraftView is Json {
   id: Id<Programs>,
@@ -24,9 +26,10 @@ pub data DraftView is Json {
   breaks: List<Break>,
   accents: List<accents.Checked>,
   set_aside_feedback: List<Int>,
+  since_approval: Pair<Changes>?,  // What approving this draft would make the skaters relearn.
 }
 
-pub DraftView is row_ids.Searchable { skip steps, accents }
+pub DraftView is row_ids.Searchable { skip steps, accents, since_approval }
 
 pub data Break is Json {
   at: Int,
@@ -56,6 +59,17 @@ fn breaks(edit tx: Tx, coach: Coach, draft: Draft, totals: Pair<Beats>) -> List<
   })
 }
 
+fn since_approval(
+  edit tx: Tx,
+  coach: Coach,
+  program: Program,
+  steps: Pair<List<Timed>>,
+) -> Pair<Changes>? {
+  number = try program.latest_version
+  known = versions.find(edit tx, access.versions(coach).read_only(), program.id, number).timed()
+  each_partner(who => relearn.compare(known.of(who), steps.of(who)))
+}
+
 pub fn of(edit tx: Tx, coach: Coach, program: Program) -> DraftView {
   draft = program.draft.value
   beats = draft.tracks.map(track => timing.total_beats(track.steps))
@@ -68,6 +82,7 @@ pub fn of(edit tx: Tx, coach: Coach, program: Program) -> DraftView {
     beats,
     sections: draft.sections,
     accents: draft.accents.map(accent => accents.check(accent, steps)),
+    since_approval: since_approval(edit tx, coach, program, steps),
     steps,
     breaks: breaks(edit tx, coach, draft, beats),
     set_aside_feedback: feedback.set_aside(edit tx, coach, program.id, draft.tracks),

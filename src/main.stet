@@ -13,6 +13,7 @@ import ./access { Role }
 import ./accounts
 import ./database
 import ./feedback
+import ./learning
 import ./library
 import ./programs
 import ./roster
@@ -25,6 +26,7 @@ fn add_routes(edit router: http.Router<Text>) {
   roster.add_routes(edit router)
   versions.add_routes(edit router)
   feedback.add_routes(edit router)
+  learning.add_routes(edit router)
   router.health("/healthz", () => true)
 }
 

@@ -49,8 +49,14 @@ fn set_skaters(coach: Coach, edit tx: Tx, id: Int, chosen: Skaters) -> Overview 
     _ = error.found(tx.one<Int>("select id from {access.skaters(coach)} where id = {skater_id}"))
   }
 
+  // A skater who takes over a part hasn't learned any of it.
   error.found(tx.execute_one<Overview>("""
-    update {access.programs(coach)} set lead_id = {lead_id}, follow_id = {follow_id} where id = {id}
+    update {access.programs(coach)} set
+      lead_id = {lead_id},
+      follow_id = {follow_id},
+      lead_learned = case when lead_id = {lead_id} then lead_learned end,
+      follow_learned = case when follow_id = {follow_id} then follow_learned end
+    where id = {id}
     returning id, name, status, latest_version, lead_id, follow_id
     """))
 }

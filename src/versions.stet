@@ -5,7 +5,7 @@ import sql { Row }
 import server/db { Tx }
 import server/http { Created, SignedIn }
 import server/verbs { Verbs }
-import ./access { Coach }
+import ./access { Coach, Versions }
 import ./accents { Accent, Checked }
 import ./approved { Approved, Fault }
 import ./drafts { Program }
@@ -32,9 +32,18 @@ pub data Version is Row {
   accents: json.AsText<SavedAccents>,
 }
 
-pub fn find(edit tx: Tx, caller: SignedIn<Text>, program_id: Int, number: Int) -> Version {
+pub fn Version.timed(self) -> Pair<List<Timed>> {
+  @steps.value.tracks.map(track => timing.timed(track.steps))
+}
+
+pub fn Version.checked_accents(self) -> List<Checked> {
+  steps = @timed()
+  @accents.value.value.map(accent => accents.check(accent, steps))
+}
+
+pub fn find(edit tx: Tx, rows: sql.Rows<Versions>, program_id: Int, number: Int) -> Version {
   error.found(tx.one<Version>("""
-    select number, approved_at, steps, accents from {access.visible_versions(caller)}
+    select number, approved_at, steps, accents from {rows}
     where program_id = {program_id} and number = {number}
     """))
 }
@@ -42,14 +51,13 @@ pub fn find(edit tx: Tx, caller: SignedIn<Text>, program_id: Int, number: Int) -
 // A coach works on the draft, and a skater on the latest version.
 pub fn tracks_shown_to(caller: SignedIn<Text>, edit tx: Tx, program_id: Int) -> Pair<Track> {
   if access.is_coach(caller) {
-    return error.found(
-      tx.find<Program>(access.visible_programs(caller), program_id)
-    ).draft.value.tracks
+    program = error.found(tx.find<Program>(access.visible_programs(caller), program_id))
+    return program.draft.value.tracks
   }
 
   latest = roster.find(caller, edit tx, program_id).latest_version
     else return Pair { lead: Track(), follow: Track() }
-  find(edit tx, caller, program_id, latest).steps.value.tracks
+  find(edit tx, access.visible_versions(caller), program_id, latest).steps.value.tracks
 }
 
 fn refusal(fault: Fault) -> error.Error {
@@ -97,14 +105,12 @@ data VersionView is Json {
 }
 
 fn show(caller: SignedIn<Text>, edit tx: Tx, id: Int, number: Int) -> VersionView {
-  version = find(edit tx, caller, id, number)
-  tracks = version.steps.value.tracks
-  steps = tracks.map(track => timing.timed(track.steps))
+  version = find(edit tx, access.visible_versions(caller), id, number)
   VersionView {
     number,
     approved_at: version.approved_at,
-    beats: timing.total_beats(tracks.lead.steps),
-    accents: version.accents.value.value.map(accent => accents.check(accent, steps)),
-    steps,
+    beats: timing.total_beats(version.steps.value.tracks.lead.steps),
+    steps: version.timed(),
+    accents: version.checked_accents(),
   }
 }
