@@ -4,7 +4,7 @@ import server/db { Tx }
 import server/row_ids { Id }
 import ./access { Coach, Phrases, Programs }
 import ./accents
-import ./draft { Draft, Section }
+import ./draft { Draft }
 import ./drafts { Program, Status }
 import ./feedback
 import ./library
@@ -21,7 +21,7 @@ pub data DraftView is Json {
   name: Text,
   status: Status,
   beats: Pair<Beats>,
-  sections: List<Section>,
+  sections: List<SectionView>,
   steps: Pair<List<Timed>>,
   breaks: List<Break>,
   accents: List<accents.Checked>,
@@ -30,6 +30,19 @@ pub data DraftView is Json {
 }
 
 pub DraftView is row_ids.Searchable { skip steps, accents, since_approval }
+
+// `starts_on` shows where the partners drift apart, if their beats don't agree.
+pub data SectionView is Json { phrase_id: Int, is_mirrored: Bool, starts_on: Pair<Beats>, step_ids: Pair<List<Int>> }
+
+fn section_view(draft: Draft, at: Size, steps: Pair<List<Timed>>) -> SectionView {
+  own = each_partner(who => copy steps.of(who)[draft.start_of(at, who)..draft.start_of(at + 1, who)])
+  SectionView {
+    phrase_id: draft.sections[at].phrase_id,
+    is_mirrored: draft.sections[at].is_mirrored,
+    starts_on: own.map(part => part[0].beat),
+    step_ids: own.map(part => part.map(step => step.id)),
+  }
+}
 
 pub data Break is Json {
   at: Int,
@@ -80,7 +93,7 @@ pub fn of(edit tx: Tx, coach: Coach, program: Program) -> DraftView {
     name: program.name,
     status: program.status,
     beats,
-    sections: draft.sections,
+    sections: List.filled_by(draft.sections.size, at => section_view(draft, at, steps)),
     accents: draft.accents.map(accent => accents.check(accent, steps)),
     since_approval: since_approval(edit tx, coach, program, steps),
     steps,

@@ -139,3 +139,13 @@ test "a phrase that's mirrored while it's being spliced in isn't left stale in t
     expect column(program.draft(), "steps.lead", "move.start.foot") == "right"
   })
 }
+
+test "each section shows its steps, and the beat on which each partner starts it" {
+  with_server(() => {
+    ann = add_coach("ann")
+    uneven = ann.post("/phrases", phrase_json(`"name":"a"`, "L>R:1 R>L:1", "L>L:3")).int_at("id")
+    draft = add_program(ann, [uneven, uneven]).draft()
+    expect draft.json_at("sections.1.starts_on") == `{"lead":3.00,"follow":4.00}`
+    expect draft.json_at("sections.1.step_ids") == `{"lead":[3,4],"follow":[2]}`
+  })
+}
