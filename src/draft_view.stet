@@ -32,10 +32,17 @@ pub data DraftView is Json {
 pub DraftView is row_ids.Searchable { skip steps, accents, since_approval }
 
 // `starts_on` shows where the partners drift apart, if their beats don't agree.
-pub data SectionView is Json { phrase_id: Int, is_mirrored: Bool, starts_on: Pair<Beats>, step_ids: Pair<List<Int>> }
+pub data SectionView is Json {
+  phrase_id: Int,
+  is_mirrored: Bool,
+  starts_on: Pair<Beats>,
+  step_ids: Pair<List<Int>>,
+}
 
 fn section_view(draft: Draft, at: Size, steps: Pair<List<Timed>>) -> SectionView {
-  own = each_partner(who => copy steps.of(who)[draft.start_of(at, who)..draft.start_of(at + 1, who)])
+  own = each_partner(
+    who => copy steps.of(who)[draft.start_of(at, who)..draft.start_of(at + 1, who)]
+  )
   SectionView {
     phrase_id: draft.sections[at].phrase_id,
     is_mirrored: draft.sections[at].is_mirrored,

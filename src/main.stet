@@ -21,12 +21,18 @@ import ./versions
 
 fn add_routes(edit router: http.Router<Text>) {
   accounts.add_routes(edit router)
-  library.add_routes(edit router)
-  programs.add_routes(edit router)
-  roster.add_routes(edit router)
-  versions.add_routes(edit router)
-  feedback.add_routes(edit router)
-  learning.add_routes(edit router)
+
+  // Searching a full library for every seam of the longest draft takes about a tenth of a second,
+  // which is too near the usual limit for a slower machine.
+  router.with(http.Options { cpu: 1s }, group => {
+    library.add_routes(edit group)
+    programs.add_routes(edit group)
+    roster.add_routes(edit group)
+    versions.add_routes(edit group)
+    feedback.add_routes(edit group)
+    learning.add_routes(edit group)
+  })
+
   router.health("/healthz", () => true)
 }
 
@@ -40,7 +46,8 @@ fn main() {
     fail config.invalid("ADMIN_TOKEN", "it's under 16 bytes, so it could be guessed")
   }
 
-  http_config = http.Config { max_body: 65_536, staff_role: Int(Role.admin) }
+  // The largest body is a full list of accents, with each character of their names escaped.
+  http_config = http.Config { max_body: 512 << 10, staff_role: Int(Role.admin) }
 
   // Check the settings first, since a migration can't be undone.
   http_config.validate(host)

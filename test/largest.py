@@ -1,0 +1,119 @@
+#!/usr/bin/env python3
+# Fills a coach's library and programs to their limits, and sends each route its largest request.
+import json
+import os
+import subprocess
+import time
+import urllib.error
+import urllib.request
+from concurrent.futures import ThreadPoolExecutor
+
+PROGRAMS = 100
+ADMIN = "the admin's token for this script"
+NAME = "\N{ICE SKATE}" * 100
+slowest = {}
+
+
+def call(token, method, path, body=None, expected=(200, 201, 204)):
+    request = urllib.request.Request(
+        os.environ["URL"] + path,
+        data=None if body is None else json.dumps(body).encode(),
+        method=method,
+        headers={"authorization": f"Bearer {token}", "content-type": "application/json"},
+    )
+    began = time.monotonic()
+    try:
+        reply = urllib.request.urlopen(request, timeout=120)
+    except urllib.error.HTTPError as refusal:
+        reply = refusal
+    text = reply.read()
+    assert reply.status in expected, (method, path, reply.status, text[:300])
+    route = method + " " + "/".join(":id" if part.isdigit() else part for part in path.split("/"))
+    slowest[route] = max(slowest.get(route, 0), time.monotonic() - began)
+    return json.loads(text or "null")
+
+
+def stance(foot):
+    return {"foot": foot, "direction": "backward", "hold": "hand_in_hand"}
+
+
+# The steps go from the left foot to `last_foot`.
+def part(size, last_foot, beats=64):
+    ends = ["left"] * (size - 1) + [last_foot]
+    return [
+        {"move": {"name": NAME, "start": stance("left"), "end": stance(end), "beats": beats}}
+        for end in ends
+    ]
+
+
+def phrase(size, last_foot, **fields):
+    return {"lead": part(size, last_foot), "follow": part(size, last_foot), **fields}
+
+
+def exercise():
+    coach = call(ADMIN, "POST", "/coaches", {"name": NAME})["token"]
+    lead, follow = [call(coach, "POST", "/skaters", {"name": NAME}) for _ in range(2)]
+    shared = call(coach, "POST", "/phrases", phrase(5, "left", name=NAME))
+    for _ in range(999):
+        call(coach, "POST", "/phrases", phrase(32, "right", name=NAME, is_link=True))
+    full = call(coach, "POST", "/phrases", phrase(1, "left", name=NAME), expected=[409])
+    assert full["code"] == "quota"
+
+    # Each program has 200 sections, 1,000 steps for each partner and 200 accents.
+    everything = [{"phrase_id": shared["id"]}] * 200
+    accents = [
+        {"name": NAME, "beat": 1 + 64 * at, "partner": "lead", "step_id": 1 + at}
+        for at in range(800, 1000)
+    ]
+    for _ in range(PROGRAMS):
+        path = f"/programs/{call(coach, 'POST', '/programs', {'name': NAME})['id']}"
+        call(coach, "POST", f"{path}/splices", {"revision": 1, "at": 0, "insert": everything})
+        call(coach, "PUT", f"{path}/accents", {"revision": 2, "accents": accents})
+    assert call(coach, "POST", "/programs", {"name": NAME}, expected=[409])["code"] == "quota"
+    call(coach, "POST", f"{path}/versions", {"revision": 3})
+    call(coach, "PUT", f"{path}/skaters", {"lead_id": lead["id"], "follow_id": follow["id"]})
+    for skater in lead, follow:
+        call(skater["token"], "PUT", f"{path}/learned", {"version": 1})
+    for at in range(100):
+        comment = {"partner": "lead", "step_id": 1000 - at, "text": NAME * 20}
+        call(lead["token"], "POST", f"{path}/feedback", comment)
+
+    # Every seam breaks, and every linking move fits every seam.
+    url = f"/phrases/{shared['id']}"
+    assert len(call(coach, "PUT", url, phrase(5, "right", revision=1))["used_by"]) == PROGRAMS
+    again = {"revision": 4, "at": 0, "remove": 200, "insert": everything}
+    with ThreadPoolExecutor(4) as pool:
+        drafts = list(pool.map(lambda _: call(coach, "GET", f"{path}/draft"), range(4)))
+    for draft in drafts + [call(coach, "POST", f"{path}/splices/preview", again)]:
+        assert [len(seam["links"]) for seam in draft["breaks"]] == [5] * 199
+        assert len(draft["set_aside_feedback"]) == 100
+
+    call(coach, "POST", f"{url}/mirror", {"revision": 2})
+    shorter = {"revision": 3, "lead": part(5, "left", 63), "follow": part(5, "left", 63)}
+    call(coach, "PUT", url, shorter)
+    call(coach, "POST", f"{path}/versions", {"revision": 6})
+    changes = call(lead["token"], "GET", f"{path}/changes")
+    assert len(changes["lead"]["relearn"]) == len(changes["lead"]["dropped"]) == 1000
+    assert len(changes["lost_accents"]) == 200
+    assert len(call(lead["token"], "GET", f"{path}/versions/2")["steps"]["follow"]) == 1000
+    feedback = call(follow["token"], "GET", f"{path}/feedback?limit=100")["items"]
+    assert [each["state"] for each in feedback] == ["set_aside"] * 100
+    call(coach, "DELETE", path)
+
+
+with open("server.log", "w") as log:
+    settings = {**os.environ, "ADMIN_TOKEN": ADMIN}
+    server = subprocess.Popen([os.environ["PROGRAM"]], env=settings, stderr=log)
+try:
+    for _ in range(300):
+        try:
+            urllib.request.urlopen(os.environ["URL"] + "/healthz").close()
+            break
+        except OSError:
+            time.sleep(0.1)
+    exercise()
+finally:
+    server.terminate()
+    server.wait()
+    for route, seconds in sorted(slowest.items()):
+        print(f"{seconds:7.3f} s  {route}")
