@@ -36,8 +36,9 @@ pub fn find_to_change(edit tx: Tx, coach: Coach, id: Int, seen: Int) -> Program 
   program
 }
 
-// Returns the program as `save` would leave it.
+// Returns the program as `save` would leave it. If nothing has changed, it stays approved.
 pub fn revised(program: Program, take draft: Draft) -> Program {
+  if draft == program.draft.value { return program }
   if draft.is_too_long() {
     fail error.conflict(
       "Program {program.id} would have over {max_sections} sections, or {max_steps} steps for a partner.",
@@ -52,8 +53,8 @@ pub fn revised(program: Program, take draft: Draft) -> Program {
 data PhraseUse is Row { program_id: Int, phrase_id: Int }
 
 pub fn save(edit tx: Tx, coach: Coach, before: Program, take draft: Draft) -> Program {
-  if draft == before.draft.value { return before }
   after = revised(before, draft)
+  if after.revision == before.revision { return after }
   tx.save(access.programs(coach), before, after)
 
   used = Set.of(after.draft.value.sections.map(section => section.phrase_id))

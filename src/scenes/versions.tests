@@ -79,3 +79,20 @@ test "an approval that races an edit keeps the steps that the coach saw, or is r
     }
   })
 }
+
+test "a draft stays approved through what doesn't change it" {
+  with_server(() => {
+    ann = add_coach("ann")
+    turn = add_phrase(ann, "L>R:1")
+    program = add_program(ann, [turn])
+    _ = program.approve()
+    (before, same) = (program.draft(), program.splice_json(0, 1, [turn]))
+    expect ann.post("{program.path}/splices/preview", same).body == before.body
+    expect ann.post("{program.path}/splices", same).body == before.body
+
+    written = ann.get("/phrases/{turn}")
+    (lead, follow) = (written.int_at("lead.0.id"), written.int_at("follow.0.id"))
+    renamed = phrase_json(`"revision":1,"name":"new"`, "{lead}=L>R:1", "{follow}=L>R:1")
+    expect ann.put("/phrases/{turn}", renamed).text_at("used_by.0.status") == "approved"
+  })
+}
