@@ -31,11 +31,23 @@ spec fn connects(steps: [PhraseStep]) -> Bool {
   every at in 1..steps.size { steps[at].move.start == steps[at - 1].move.end }
 }
 
+spec fn is_mirror_image(image: [PhraseStep], steps: [PhraseStep]) -> Bool {
+  image.size == steps.size and every at, step in steps {
+    image[at].id == step.id
+      and image[at].move.beats == step.move.beats
+      and (image[at].move.start.foot == :left) == (step.move.start.foot == :right)
+      and (image[at].move.end.foot == :left) == (step.move.end.foot == :right)
+  }
+}
+
 fn mirrored_part(part: Part) -> Part {
   part.map(step => PhraseStep { id: step.id, move: step.move.mirrored() })
 }
 
 pub fn Phrase.mirrored(self) -> Phrase {
+  claim is_mirror_image(result.parts.lead, @parts.lead)
+  claim is_mirror_image(result.parts.follow, @parts.follow)
+
   // Mirroring neither makes a break nor hides one.
   claim connects(result.parts.lead) == connects(@parts.lead)
   claim connects(result.parts.follow) == connects(@parts.follow)
