@@ -20,3 +20,29 @@
 5. A linking move that's offered fits both partners at both ends.
 6. A skater is told of every step that they must relearn, and every accent that has lost its step.
 7. Only its coach changes a phrase or a program, and only the coach and its two skaters see a program.
+
+## Other rules
+- A phrase needs a step for each partner, and its own steps must connect. Its partners' beats may differ.
+- A step's beats are above 0 and at most 64, with up to two decimal places.
+- Mirroring swaps left and right in the foot, the direction and the hold. It leaves names alone, so
+  a step is best named without a side.
+- If a passage and its replacement both repeat a step, the repeats are paired in order, and any
+  extra ones are new. If only some would stay, the splice is refused, since feedback could go to the
+  wrong one.
+- Removing a step is final. If its phrase is spliced in again later, the feedback stays set aside and
+  its accents stay lost. To move a section, replace a passage that covers its old and new places.
+- A link is a single phrase marked `is_link`, as written or mirrored. Those that leave the partners'
+  total beats closest are offered first, and then the shortest.
+- A draft is `unfinished` if it can't be approved, `ready` if it can, and `approved` until it next
+  changes. A change to its accents counts.
+- An accent is meant for the start of a step. A lost accent doesn't stop an approval.
+- A step that's unchanged but falls on another beat is to be relearned, as `moved`. A skater who
+  hasn't marked a version as learned, or who has taken over a part, has all of it to learn.
+- A coach writes and reads feedback against the draft, and a skater against the latest version.
+  Feedback on a newer step is hidden from skaters until the next approval.
+- Both skaters see all of a program's feedback, and each other's changes.
+- Accounts aren't deleted. To shut someone out, replace their token.
+- A coach may have 1,000 skaters, 1,000 phrases and 100 programs. A phrase may have 32 steps for each
+  partner. A program may have 200 sections, 1,000 steps for each partner, 200 accents, 1,000
+  versions, and 1,000 pieces of feedback from each author. A name may have 100 characters, and
+  feedback 2,000. An edit that would make any draft too long is refused for all of them.
