@@ -57,6 +57,10 @@ pub fn add_phrase(coach: TestClient, steps: Str) -> Int {
   coach.post("/phrases", phrase_json(`"name":"opening"`, steps, steps)).int_at("id")
 }
 
+pub fn add_duet(coach: TestClient, lead: Str, follow: Str) -> Int {
+  coach.post("/phrases", phrase_json(`"name":"duet"`, lead, follow)).int_at("id")
+}
+
 pub fn add_link(coach: TestClient, steps: Str) -> Int {
   coach.post("/phrases", phrase_json(`"name":"link","is_link":true`, steps, steps)).int_at("id")
 }
@@ -115,10 +119,9 @@ pub fn Program.comment(self, author: TestClient, partner: Str, step_id: Int) -> 
 
 data Accent is json.Json { name: Text, beat: Int, partner: Text, step_id: Int }
 
-// Each is a beat, and the id of the lead's step that's meant for it.
-pub fn Program.set_accents(self, marks: [(Int, Int)]) -> Reply {
-  accents =
-    marks.map(((beat, step_id)) => Accent { name: "cymbal", beat, partner: "lead", step_id })
+// Each is a beat, and the id of that partner's step that's meant for it.
+pub fn Program.set_accents(self, marks: [(Int, Int)], partner: Str = "lead") -> Reply {
+  accents = marks.map(((beat, step_id)) => Accent { name: "cymbal", beat, partner, step_id })
   body = json.object().put("revision", @draft().int_at("revision")).put("accents", accents)
   @coach.put("{@path}/accents", body.finish())
 }
