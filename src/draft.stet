@@ -25,8 +25,20 @@ pub fn Draft.new() -> Draft {
   Draft { sections: [], tracks: Pair { lead: Track(), follow: Track() } }
 }
 
+// How many steps that partner skates in the first `count` sections.
+pub spec fn Draft.steps_before(self, count: Int, partner: Partner) -> Int {
+  if not 0 <= count <= @sections.size { return 0 }
+  if partner is :lead {
+    @sections[..count].sum(each => each.sizes.lead)
+  } else {
+    @sections[..count].sum(each => each.sizes.follow)
+  }
+}
+
 // Returns the position in that partner's track at which a section starts.
 pub fn Draft.start_of(self, section: Size, partner: Partner) -> Size {
+  claim result == @steps_before(section, partner)
+
   match partner {
     :lead => @sections[..section].sum(each => each.sizes.lead)
     :follow => @sections[..section].sum(each => each.sizes.follow)

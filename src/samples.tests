@@ -1,21 +1,29 @@
 // A shorthand for the tests' steps. "L>R:2" goes from the left foot to the right in two beats. A
-// capital letter travels forward and a small one backward, and the hold is always a waltz hold.
+// capital letter travels forward and a small one backward. The hold is a waltz hold, unless the
+// letter is followed by k for a kilian hold or q for a reverse one, as in "L>Rk:2".
 import ./draft { Draft, Use }
 import ./moves { Beats, Length, Move, Stance }
 import ./pair { Pair }
 import ./phrase { Part, Phrase, PhraseStep, PhraseStepId }
 
-pub fn stance(letter: Str) -> Stance {
+pub fn stance(text: Str) -> Stance {
+  letter = text[..1]
   Stance {
     foot: if letter.upper_ascii() == "L" { :left } else { :right },
     direction: if letter == letter.upper_ascii() { :forward } else { :backward },
-    hold: :waltz,
+    hold: match text[1..] {
+      "k" => :kilian
+      "q" => :reverse_kilian
+      else => :waltz
+    },
   }
 }
 
 pub fn move(text: Str) -> Move {
-  beats = Beats.read(text[4..]) else panic("a sample has its beats after the colon")
-  Move { name: "stroke", start: stance(text[..1]), end: stance(text[2..3]), beats }
+  [start, end, length] = text.replace(">", ":").split(':').map(field => copy field)
+    else panic("a sample has two stances and its beats")
+  beats = Beats.read(length) else panic("a sample has its beats after the colon")
+  Move { name: "stroke", start: stance(start), end: stance(end), beats }
 }
 
 // The steps are separated by spaces, and numbered from `first_id`.

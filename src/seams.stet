@@ -2,15 +2,39 @@
 import json { Json }
 import ./draft { Draft }
 import ./moves { Beats, Stance }
-import ./pair { Pair, each_partner }
+import ./pair { Pair, Partner, each_partner }
 import ./phrase { Part, Phrase }
 
 // How the partners end one section, and how they start the one at `at`. That's also the position
 // at which to splice in a linking move.
 pub data Seam { at: Int, ends: Pair<Stance>, starts: Pair<Stance> }
 
+// Whether that partner ends the previous section as `end`, and starts the one at `at` as `start`.
+spec fn meets(draft: Draft, at: Int, who: Partner, end: Stance, start: Stance) -> Bool {
+  steps = draft.tracks.of(who).steps
+  first = draft.steps_before(at, who)
+  0 < first < steps.size and steps[first - 1].move.end == end and steps[first].move.start == start
+}
+
+spec fn jumps(draft: Draft, at: Int, who: Partner) -> Bool {
+  steps = draft.tracks.of(who).steps
+  first = draft.steps_before(at, who)
+  0 < first < steps.size and steps[first - 1].move.end != steps[first].move.start
+}
+
 // A phrase's own steps always connect, so a draft can only be broken at its seams.
 pub fn broken_seams(draft: Draft) -> List<Seam> {
+  // A seam is listed exactly when either partner's foot, direction or hold jumps there.
+  claim every at in 1..draft.sections.size {
+    result.any(seam => seam.at == at) == (jumps(draft, at, :lead) or jumps(draft, at, :follow))
+  }
+
+  claim every seam in result {
+    0 < seam.at < draft.sections.size
+      and meets(draft, seam.at, :lead, seam.ends.lead, seam.starts.lead)
+      and meets(draft, seam.at, :follow, seam.ends.follow, seam.starts.follow)
+  }
+
   var broken = List<Seam>()
   for at in 1..draft.sections.size {
     ends = each_partner(who => draft.tracks.of(who).steps[draft.start_of(at, who) - 1].move.end)
@@ -26,6 +50,9 @@ pub Aspect is Json
 
 pub fn disagreements(end: Stance, start: Stance) -> List<Aspect> {
   claim result.is_empty() == (end == start)
+  claim result.has(:foot) == (end.foot != start.foot)
+  claim result.has(:direction) == (end.direction != start.direction)
+  claim result.has(:hold) == (end.hold != start.hold)
 
   var aspects = List<Aspect>()
   if end.foot != start.foot { aspects.push(:foot) }

@@ -1,8 +1,11 @@
+import json
 import keys
 import tasks
 import server/scenarios
+import ../samples
 import ./clients {
-  add_coach, add_link, add_phrase, add_program, column, fake_keys, phrase_json, with_server,
+  add_coach, add_duet, add_link, add_phrase, add_program, column, fake_keys, phrase_json,
+  with_server,
 }
 
 with scenarios
@@ -90,6 +93,30 @@ test "where the ends disagree, the coach's own linking moves are offered, and on
     expect column(broken, "breaks.0.links", "phrase_id") == "{link}"
     expect broken.json_at("breaks.0.links.0.is_mirrored") == "true"
     expect program.splice(1, 0, [-link]).int_at("breaks.size") == 0
+  })
+}
+
+test "a break in just one partner's foot, direction or hold is shown, stops approval and is mended" {
+  (aspect, start) = each(("foot", "R"), ("direction", "l"), ("hold", "Lk"))
+  (who, other) = each(("lead", "follow"), ("follow", "lead"))
+  with_server(() => {
+    ann = add_coach("ann")
+    [next, bridge] = ["{start}>L:2", "L>{start}:2"].map(own => {
+      (lead, follow) = if who == "lead" { (own, "L>L:1 L>L:1") } else { ("L>L:1 L>L:1", own) }
+      ann.post("/phrases", phrase_json(`"name":"a","is_link":true`, lead, follow)).int_at("id")
+    }) else panic("there are two")
+
+    program = add_program(ann, [add_duet(ann, "R>R:1 R>L:1", "r>L:2"), next])
+    broken = program.draft()
+    expect column(broken, "breaks", "at") == "1" and broken.text_at("status") == "unfinished"
+    expect broken.json_at("breaks.0.disagree.{who}") == "[\"{aspect}\"]"
+    expect broken.json_at("breaks.0.disagree.{other}") == "[]"
+    expect broken.json_at("breaks.0.ends.{who}") == json.encode(samples.stance("L"))
+    expect broken.json_at("breaks.0.starts.{who}") == json.encode(samples.stance(start))
+    expect column(broken, "breaks.0.links", "phrase_id") == "{bridge}"
+    expect program.approve().text_at("code") == "not_connected"
+    expect program.splice(1, 0, [bridge]).int_at("breaks.size") == 0
+    expect program.approve().status() == 201
   })
 }
 
