@@ -54,6 +54,23 @@ table mirrored_hold(hold: Hold) -> Hold {
   :reverse_kilian  => :kilian
 }
 
+// Whether two values that have a left and a right form are each other's mirror images.
+spec fn swaps<T: Exact + Equal>(image: T, original: T, one_side: T, other_side: T) -> Bool {
+  (image == one_side) == (original == other_side)
+    and (image == other_side) == (original == one_side)
+}
+
+// Left and right are swapped in the foot, the direction and the hold. What has no side is kept.
+spec fn is_reflection(image: Stance, stance: Stance) -> Bool {
+  swaps(image.foot, stance.foot, :left, :right)
+    and swaps(image.direction, stance.direction, :leftward, :rightward)
+    and swaps(image.hold, stance.hold, :foxtrot, :reverse_foxtrot)
+    and swaps(image.hold, stance.hold, :tango, :reverse_tango)
+    and swaps(image.hold, stance.hold, :kilian, :reverse_kilian)
+    and (if stance.direction is :forward | :backward { image.direction == stance.direction })
+    and (if stance.hold is :apart | :hand_in_hand | :waltz { image.hold == stance.hold })
+}
+
 pub fn Stance.mirrored(self) -> Stance {
   Stance {
     foot: mirrored_foot(@foot),
@@ -66,6 +83,7 @@ pub fn Move.mirrored(self) -> Move {
   claim result.name == @name and result.beats == @beats
   claim (result.start.foot == :left) == (@start.foot == :right)
   claim (result.end.foot == :left) == (@end.foot == :right)
+  claim is_reflection(result.start, @start) and is_reflection(result.end, @end)
 
   Move { ..self, start: @start.mirrored(), end: @end.mirrored() }
 }

@@ -72,6 +72,15 @@ pub fn both_ways(phrase_id: Int, name: Str, written: Phrase) -> List<Link> {
     link.phrase_id == phrase_id and link.phrase == written.mirrored_if(link.is_mirrored)
   }
 
+  // Each way round is there once.
+  claim result.size == if written.mirrored() == written { 1 } else { 2 }
+  claim every at, link in result { link.is_mirrored == (at == 1) }
+
+  claim every link in result {
+    link.beats.lead == written.parts.lead.sum(step => step.move.beats)
+      and link.beats.follow == written.parts.follow.sum(step => step.move.beats)
+  }
+
   beats = written.parts.map(part => part.sum(step => step.move.beats))
   plain = Link { phrase_id, name, is_mirrored: false, phrase: written, beats }
   mirrored = Link { phrase_id, name, is_mirrored: true, phrase: written.mirrored(), beats }
@@ -95,6 +104,20 @@ spec fn joins(link: Link, seam: Seam) -> Bool {
     and follow[follow.size - 1].move.end == seam.starts.follow
 }
 
+// How far apart the partners' total beats would be with this link.
+spec fn gap_with(link: Link, totals: Pair<Beats>) -> Beats {
+  (lead, follow) = (totals.lead + link.beats.lead, totals.follow + link.beats.follow)
+  max(lead, follow) - min(lead, follow)
+}
+
+spec fn is_no_worse(link: Link, other: Link, totals: Pair<Beats>) -> Bool {
+  if gap_with(link, totals) == gap_with(other, totals) {
+    link.beats.lead + link.beats.follow <= other.beats.lead + other.beats.follow
+  } else {
+    gap_with(link, totals) < gap_with(other, totals)
+  }
+}
+
 pub const max_offers = 5
 
 // Returns the links that join a seam. Those that leave the partners' total beats closest come
@@ -102,6 +125,14 @@ pub const max_offers = 5
 pub fn offers(seam: Seam, totals: Pair<Beats>, links: [Link]) -> List<read Link> {
   claim every offer in result { links.has(offer) and joins(offer, seam) }
   claim result.size == min(links.count(link => joins(link, seam)), max_offers)
+
+  // The best come first, and none that's left out is better than one that's offered.
+  claim every at in 1..result.size { is_no_worse(result[at - 1], result[at], totals) }
+  claim every link in links {
+    if joins(link, seam) and not result.has(link) {
+      every offer in result { is_no_worse(offer, link, totals) }
+    }
+  }
 
   var fitting = List<read Link>()
   for link in links {
@@ -112,6 +143,14 @@ pub fn offers(seam: Seam, totals: Pair<Beats>, links: [Link]) -> List<read Link>
     gap = totals.lead + link.beats.lead - totals.follow - link.beats.follow
     (gap.abs(), link.beats.lead + link.beats.follow)
   })
+
+  prove every link in links {
+    if joins(link, seam) { fitting.has(link) }
+  }
+
+  prove every j in 0..fitting.size {
+    every i in 0..j { is_no_worse(fitting[i], fitting[j], totals) }
+  }
 
   fitting.truncate(max_offers)
   fitting
