@@ -2,8 +2,10 @@
 import json { Json }
 import ./accents { Accents }
 import ./pair { Pair, Partner }
-import ./phrase { Phrase, PhraseStep }
+import ./phrase { Phrase, PhraseStep, PhraseStepId }
 import ./track { Step, Track }
+
+part proofs/draft
 
 pub const max_sections = 200
 pub const max_steps = 1000  // For each partner.
@@ -27,12 +29,21 @@ pub fn Draft.new() -> Draft {
 
 // How many steps that partner skates in the first `count` sections.
 pub spec fn Draft.steps_before(self, count: Int, partner: Partner) -> Int {
+  claim 0 <= result <= @tracks.of(partner).steps.size
+
   if not 0 <= count <= @sections.size { return 0 }
   if partner is :lead {
     @sections[..count].sum(each => each.sizes.lead)
   } else {
     @sections[..count].sum(each => each.sizes.follow)
   }
+}
+
+// That partner's steps in the sections `from..to`.
+pub spec fn Draft.passage(self, from: Int, to: Int, partner: Partner) -> [Step] {
+  (first, end) = (@steps_before(from, partner), @steps_before(to, partner))
+  if first > end { return [] }
+  @tracks.of(partner).steps[first..end]
 }
 
 // Returns the position in that partner's track at which a section starts.
@@ -48,10 +59,82 @@ pub fn Draft.start_of(self, section: Size, partner: Partner) -> Size {
 // A phrase as it is in the library, and which way round to skate it.
 pub data Use { phrase_id: Int, is_mirrored: Bool, phrase: Phrase }
 
+// Whether these are the steps of `part`, in order and the right way round.
+spec fn is_skated_as(steps: [Step], part: [PhraseStep], is_mirrored: Bool) -> Bool {
+  steps.size == part.size and every at, step in part {
+    steps[at].source == step.id
+      and steps[at].move == if is_mirrored { step.move.mirrored() } else { step.move }
+  }
+}
+
+// Whether the section at `at` is this use of a phrase, for both partners.
+spec fn Draft.has_use(self, at: Int, use: Use) -> Bool {
+  0 <= at < @sections.size
+    and @sections[at].phrase_id == use.phrase_id
+    and @sections[at].is_mirrored == use.is_mirrored
+    and is_skated_as(@passage(at, at + 1, :lead), use.phrase.parts.lead, use.is_mirrored)
+    and is_skated_as(@passage(at, at + 1, :follow), use.phrase.parts.follow, use.is_mirrored)
+}
+
 spec fn begins_and_ends_with(steps: [Step], head: [Step], tail: [Step]) -> Bool {
   head.size + tail.size <= steps.size
     and steps[..head.size] == head
     and steps[steps.size - tail.size..] == tail
+}
+
+// Some uses of phrases, one after another.
+data Layout { sections: List<Section>, lead: List<PhraseStep>, follow: List<PhraseStep> }
+
+fn lay_out(uses: [Use]) -> Layout {
+  claim result.sections.size == uses.size
+  claim step_count(result.sections, :lead) == result.lead.size
+  claim step_count(result.sections, :follow) == result.follow.size
+  claim every at, use in uses { is_laid_out(result.sections, at, :lead, result.lead, use) }
+  claim every at, use in uses {
+    is_laid_out(result.sections, at, :follow, result.follow, use)
+  }
+
+  claim every id: PhraseStepId {
+    result.lead.any(step => step.id == id)
+      == uses.any(use => use.phrase.parts.lead.any(step => step.id == id))
+  }
+
+  claim every id: PhraseStepId {
+    result.follow.any(step => step.id == id)
+      == uses.any(use => use.phrase.parts.follow.any(step => step.id == id))
+  }
+
+  var sections = List<Section>(), lead = List<PhraseStep>(), follow = List<PhraseStep>()
+  for done, use in uses {
+    invariant sections.size == done
+    invariant sections.sum(section => section.sizes.lead) == lead.size
+    invariant sections.sum(section => section.sizes.follow) == follow.size
+    invariant every at in 0..done { is_laid_out(sections, at, :lead, lead, uses[at]) }
+    invariant every at in 0..done { is_laid_out(sections, at, :follow, follow, uses[at]) }
+    invariant every id: PhraseStepId {
+      lead.any(step => step.id == id)
+        == uses[..done].any(each => each.phrase.parts.lead.any(step => step.id == id))
+    }
+
+    invariant every id: PhraseStepId {
+      follow.any(step => step.id == id)
+        == uses[..done].any(each => each.phrase.parts.follow.any(step => step.id == id))
+    }
+
+    parts = use.phrase.mirrored_if(use.is_mirrored).parts
+    sizes = Pair { lead: u8(parts.lead.size), follow: u8(parts.follow.size) }
+    sections.push(Section { phrase_id: use.phrase_id, is_mirrored: use.is_mirrored, sizes })
+    lead.extend(parts.lead)
+    follow.extend(parts.follow)
+  }
+
+  Layout { sections, lead, follow }
+}
+
+spec fn repeats_a_step(steps: [Step]) -> Bool {
+  any i in 0..steps.size {
+    any j in 0..i { steps[i].source == steps[j].source }
+  }
 }
 
 // Returns this draft with `uses` in place of the sections in `from..to`.
@@ -65,32 +148,68 @@ pub fn Draft.spliced(self, from: Size, to: Size, uses: [Use]) -> Draft {
     every partner: Partner {
       begins_and_ends_with(
         result.tracks.of(partner).steps,
-        @tracks.of(partner).steps[..@start_of(from, partner)],
-        @tracks.of(partner).steps[@start_of(to, partner)..],
+        @tracks.of(partner).steps[..@steps_before(from, partner)],
+        @tracks.of(partner).steps[@steps_before(to, partner)..],
       )
     }
   }
 
-  var added = List<Section>(), lead = List<PhraseStep>(), follow = List<PhraseStep>()
-  for use in uses {
-    invariant added.sum(section => section.sizes.lead) == lead.size
-    invariant added.sum(section => section.sizes.follow) == follow.size
-
-    parts = use.phrase.mirrored_if(use.is_mirrored).parts
-    sizes = Pair { lead: u8(parts.lead.size), follow: u8(parts.follow.size) }
-    added.push(Section { phrase_id: use.phrase_id, is_mirrored: use.is_mirrored, sizes })
-    lead.extend(parts.lead)
-    follow.extend(parts.follow)
+  // The passage is what was asked for, and the other sections are as they were.
+  claim if succeeds {
+    result.sections.size == @sections.size - (to - from) + uses.size
+      and result.sections[..from] == @sections[..from]
+      and result.sections[from + uses.size..] == @sections[to..]
   }
 
-  Draft {
-    sections: @sections[..from] + added + @sections[to..],
+  claim if succeeds {
+    every at, use in uses { result.has_use(from + at, use) }
+  }
+
+  // A step of the passage keeps its id, and so its feedback, exactly when a new phrase has it too.
+  claim if succeeds {
+    every partner: Partner {
+      every was in @passage(from, to, partner) {
+        if uses.any(use => use.phrase.parts.of(partner).any(step => step.id == was.source)) {
+          result.passage(from, from + uses.size, partner).any(step => step.id == was.id)
+        } else {
+          not result.tracks.of(partner).steps.any(step => step.id == was.id)
+        }
+      }
+    }
+  }
+
+  // Feedback never lands on another step.
+  claim if succeeds {
+    result.tracks.lead.keeps_ids_of(@tracks.lead)
+      and result.tracks.follow.keeps_ids_of(@tracks.follow)
+  }
+
+  // It's only refused if a partner skates a step twice in the passage.
+  claim if fails {
+    repeats_a_step(@passage(from, to, :lead)) or repeats_a_step(@passage(from, to, :follow))
+  }
+
+  Layout { sections: new_sections, lead, follow } = lay_out(uses)
+  spec added = new_sections
+  spliced = Draft {
+    sections: @sections[..from] + new_sections + @sections[to..],
     tracks: Pair {
       lead: @tracks.lead.replaced(@start_of(from, :lead), @start_of(to, :lead), lead),
       follow: @tracks.follow.replaced(@start_of(from, :follow), @start_of(to, :follow), follow),
     },
     accents: copy @accents,
   }
+
+  prove every at, use in uses { spliced.has_use(from + at, use) } by {
+    new_section_shows(self, spliced, from, to, added, at, :lead, lead, use)
+    new_section_shows(self, spliced, from, to, added, at, :follow, follow, use)
+  }
+
+  proof offset_inside(self, spliced, from, to, added, 0, :lead)
+  proof offset_inside(self, spliced, from, to, added, 0, :follow)
+  proof offset_inside(self, spliced, from, to, added, added.size, :lead)
+  proof offset_inside(self, spliced, from, to, added, added.size, :follow)
+  spliced
 }
 
 // Returns this draft with the new steps of a phrase wherever it's used.

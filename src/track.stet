@@ -22,6 +22,14 @@ pub fn Track.new() -> Track { Track {} }
 
 pub fn Track.has(self, id: Int) -> Bool { @steps.any(step => step.id == id) }
 
+// Whether each id that `earlier` had given out still stands for the same step, or for none.
+pub spec fn Track.keeps_ids_of(self, earlier: Track) -> Bool {
+  @next_id >= earlier.next_id and every step in @steps {
+    step.id >= earlier.next_id
+      or earlier.steps.any(was => was.id == step.id and was.source == step.source)
+  }
+}
+
 // A step is skated several times in a passage and fewer times in its replacement, so there's no
 // telling which of them were meant to stay.
 pub data Ambiguous {}
@@ -41,19 +49,19 @@ pub fn Track.replaced(self, from: Size, to: Size, wanted: [PhraseStep]) -> Track
       }
   }
 
-  // Feedback stays with a step that's still there.
+  // Feedback stays with a step that's still there, and is set aside if it isn't.
   claim if succeeds {
     every was in @steps[from..to] {
-      if wanted.any(step => step.id == was.source) { result.steps.any(step => step.id == was.id) }
+      if wanted.any(step => step.id == was.source) {
+        result.steps[from..from + wanted.size].any(step => step.id == was.id)
+      } else {
+        not result.steps.any(step => step.id == was.id)
+      }
     }
   }
 
   // Feedback never lands on another step, now or after a later change.
-  claim if succeeds {
-    result.next_id >= @next_id and every step in result.steps {
-      step.id >= @next_id or @steps.any(was => was.id == step.id and was.source == step.source)
-    }
-  }
+  claim if succeeds { result.keeps_ids_of(self) }
 
   // It's only refused if the passage has a step twice.
   claim if fails {
