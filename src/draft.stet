@@ -46,6 +46,8 @@ pub spec fn Draft.passage(self, from: Int, to: Int, partner: Partner) -> [Step] 
   @tracks.of(partner).steps[first..end]
 }
 
+spec fn Draft.section(self, at: Int, partner: Partner) -> [Step] { @passage(at, at + 1, partner) }
+
 // Returns the position in that partner's track at which a section starts.
 pub fn Draft.start_of(self, section: Size, partner: Partner) -> Size {
   claim result == @steps_before(section, partner)
@@ -72,8 +74,8 @@ spec fn Draft.has_use(self, at: Int, use: Use) -> Bool {
   0 <= at < @sections.size
     and @sections[at].phrase_id == use.phrase_id
     and @sections[at].is_mirrored == use.is_mirrored
-    and is_skated_as(@passage(at, at + 1, :lead), use.phrase.parts.lead, use.is_mirrored)
-    and is_skated_as(@passage(at, at + 1, :follow), use.phrase.parts.follow, use.is_mirrored)
+    and is_skated_as(@section(at, :lead), use.phrase.parts.lead, use.is_mirrored)
+    and is_skated_as(@section(at, :follow), use.phrase.parts.follow, use.is_mirrored)
 }
 
 spec fn begins_and_ends_with(steps: [Step], head: [Step], tail: [Step]) -> Bool {
@@ -165,6 +167,15 @@ pub fn Draft.spliced(self, from: Size, to: Size, uses: [Use]) -> Draft {
     every at, use in uses { result.has_use(from + at, use) }
   }
 
+  claim if succeeds {
+    every partner: Partner {
+      (every at in 0..from { result.section(at, partner) == @section(at, partner) })
+        and every at in to..@sections.size {
+          result.section(at - to + from + uses.size, partner) == @section(at, partner)
+        }
+    }
+  }
+
   // A step of the passage keeps its id, and so its feedback, exactly when a new phrase has it too.
   claim if succeeds {
     every partner: Partner {
@@ -205,6 +216,20 @@ pub fn Draft.spliced(self, from: Size, to: Size, uses: [Use]) -> Draft {
     new_section_shows(self, spliced, from, to, added, at, :follow, follow, use)
   }
 
+  prove every partner: Partner {
+    every at in 0..from { spliced.section(at, partner) == @section(at, partner) }
+  } by {
+    earlier_section_stays(self, spliced, from, at, partner)
+  }
+
+  prove every partner: Partner {
+    every at in to..@sections.size {
+      spliced.section(at - to + from + uses.size, partner) == @section(at, partner)
+    }
+  } by {
+    later_section_stays(self, spliced, to, from + uses.size, at, partner)
+  }
+
   proof offset_inside(self, spliced, from, to, added, 0, :lead)
   proof offset_inside(self, spliced, from, to, added, 0, :follow)
   proof offset_inside(self, spliced, from, to, added, added.size, :lead)
@@ -212,10 +237,63 @@ pub fn Draft.spliced(self, from: Size, to: Size, uses: [Use]) -> Draft {
   spliced
 }
 
+// Whether the section at `at` is as it was in `before`.
+spec fn Draft.is_untouched(self, at: Int, before: Draft) -> Bool {
+  0 <= at < min(@sections.size, before.sections.size)
+    and @sections[at] == before.sections[at]
+    and @section(at, :lead) == before.section(at, :lead)
+    and @section(at, :follow) == before.section(at, :follow)
+}
+
+// Whether each of the steps in `was` that `part` still has is in `now`, by its id.
+spec fn carries_over(now: [Step], was: [Step], part: [PhraseStep]) -> Bool {
+  every each in was {
+    if part.any(step => step.id == each.source) { now.any(step => step.id == each.id) }
+  }
+}
+
+// Whether the section at `at` is what it was in `before`, but with the steps of `edited`.
+spec fn Draft.is_updated(self, at: Int, before: Draft, edited: Phrase) -> Bool {
+  0 <= at < min(@sections.size, before.sections.size)
+    and @sections[at].phrase_id == before.sections[at].phrase_id
+    and @sections[at].is_mirrored == before.sections[at].is_mirrored
+    and is_skated_as(@section(at, :lead), edited.parts.lead, @sections[at].is_mirrored)
+    and is_skated_as(@section(at, :follow), edited.parts.follow, @sections[at].is_mirrored)
+    and carries_over(@section(at, :lead), before.section(at, :lead), edited.parts.lead)
+    and carries_over(@section(at, :follow), before.section(at, :follow), edited.parts.follow)
+}
+
 // Returns this draft with the new steps of a phrase wherever it's used.
 pub fn Draft.with_phrase(self, phrase_id: Int, edited: Phrase) -> Draft {
+  claim result.sections.size == @sections.size and result.accents == @accents
+
+  // Each use of the phrase gets its new steps, and keeps the feedback on those that stay. No other
+  // section changes.
+  claim every at, section in @sections {
+    if section.phrase_id == phrase_id {
+      result.is_updated(at, self, edited)
+    } else {
+      result.is_untouched(at, self)
+    }
+  }
+
+  // Feedback never lands on another step.
+  claim result.tracks.lead.keeps_ids_of(@tracks.lead)
+    and result.tracks.follow.keeps_ids_of(@tracks.follow)
+
   var draft = self
   for at, section in @sections {
+    invariant draft.sections.size == @sections.size and draft.accents == @accents
+    invariant draft.tracks.lead.keeps_ids_of(@tracks.lead)
+    invariant draft.tracks.follow.keeps_ids_of(@tracks.follow)
+    invariant every i in 0..@sections.size {
+      if i < at and @sections[i].phrase_id == phrase_id {
+        draft.is_updated(i, self, edited)
+      } else {
+        draft.is_untouched(i, self)
+      }
+    }
+
     if section.phrase_id != phrase_id { continue }
     use = Use { phrase_id, is_mirrored: section.is_mirrored, phrase: edited }
     draft = draft.spliced(at, at + 1, [use]) catch _ { panic("no phrase has a step twice") }

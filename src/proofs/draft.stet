@@ -83,3 +83,59 @@ proof fn new_section_shows(
   prove step_count(added[..at + 1], partner)
     == step_count(added[..at], partner) + added[at].sizes.of(partner)
 }
+
+proof fn offsets_grow(draft: Draft, from: Int, to: Int, partner: Partner) {
+  require 0 <= from <= to <= draft.sections.size
+  claim draft.steps_before(to, partner)
+    == draft.steps_before(from, partner) + step_count(draft.sections[from..to], partner)
+
+  prove draft.sections[..to] == draft.sections[..from] + draft.sections[from..to]
+}
+
+// The two drafts begin with the same `count` sections.
+proof fn earlier_section_stays(before: Draft, after: Draft, count: Int, at: Int, partner: Partner) {
+  require 0 <= at < count <= min(before.sections.size, after.sections.size)
+  require after.sections[..count] == before.sections[..count]
+
+  spec end = before.steps_before(count, partner)
+
+  require end <= after.tracks.of(partner).steps.size
+  require after.tracks.of(partner).steps[..end] == before.tracks.of(partner).steps[..end]
+
+  claim after.section(at, partner) == before.section(at, partner)
+
+  prove after.sections[..at] == before.sections[..at]
+  prove after.sections[..at + 1] == before.sections[..at + 1]
+  offsets_grow(before, at, at + 1, partner)
+  offsets_grow(before, at + 1, count, partner)
+}
+
+// The sections from `was` on in one draft are those from `now` on in the other.
+proof fn later_section_stays(
+  before: Draft,
+  after: Draft,
+  was: Int,
+  now: Int,
+  at: Int,
+  partner: Partner,
+) {
+  require 0 <= was <= at < before.sections.size and 0 <= now <= after.sections.size
+  require after.sections[now..] == before.sections[was..]
+
+  spec tail = before.tracks.of(partner).steps[before.steps_before(was, partner)..]
+  spec steps = after.tracks.of(partner).steps
+
+  require tail.size <= steps.size and steps[steps.size - tail.size..] == tail
+
+  claim after.section(at - was + now, partner) == before.section(at, partner)
+
+  offsets_grow(before, was, before.sections.size, partner)
+  offsets_grow(after, now, after.sections.size, partner)
+  prove after.steps_before(now, partner) == steps.size - tail.size
+  prove after.sections[now..at - was + now] == before.sections[was..at]
+  prove after.sections[now..at - was + now + 1] == before.sections[was..at + 1]
+  offsets_grow(before, was, at, partner)
+  offsets_grow(before, was, at + 1, partner)
+  offsets_grow(after, now, at - was + now, partner)
+  offsets_grow(after, now, at - was + now + 1, partner)
+}
