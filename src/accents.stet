@@ -16,6 +16,18 @@ pub type State = on_its_step | step_moved | step_removed
 // `step` is the intended one, with the beat on which it starts now.
 pub data Checked is Json { accent: Accent, state: State, step: Timed? }
 
+// Whether an accent's state and step are true to its own partner's steps.
+pub spec fn is_true_to(checked: Checked, steps: Pair<List<Timed>>) -> Bool {
+  Checked { accent, state, step } = checked
+  own = steps.of(accent.partner)
+  match step {
+    none => state is :step_removed and not own.any(each => each.id == accent.step_id)
+    some(found) => own.has(found)
+      and found.id == accent.step_id
+      and state == if found.beat == accent.beat { :on_its_step } else { :step_moved }
+  }
+}
+
 pub fn check(accent: Accent, steps: Pair<List<Timed>>) -> Checked {
   spec own = steps.of(accent.partner)
   claim result.accent == accent
@@ -28,6 +40,8 @@ pub fn check(accent: Accent, steps: Pair<List<Timed>>) -> Checked {
     own.any(step => step.id == accent.step_id and step.beat != accent.beat)
   }
 
+  claim is_true_to(result, steps)
+
   step = timing.find_step(steps.of(accent.partner), accent.step_id)
   state: State = match step {
     none => :step_removed
@@ -35,4 +49,15 @@ pub fn check(accent: Accent, steps: Pair<List<Timed>>) -> Checked {
   }
 
   Checked { accent, state, step }
+}
+
+pub spec fn are_checked(checked: [Checked], accents: [Accent], steps: Pair<List<Timed>>) -> Bool {
+  checked.size == accents.size
+    and every at, each in checked { each.accent == accents[at] and is_true_to(each, steps) }
+}
+
+pub fn check_all(accents: [Accent], steps: Pair<List<Timed>>) -> List<Checked> {
+  claim are_checked(result, accents, steps)
+
+  accents.map(accent => check(accent, steps))
 }

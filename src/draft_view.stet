@@ -91,9 +91,20 @@ fn since_approval(
 }
 
 pub fn of(edit tx: Tx, coach: Coach, program: Program) -> DraftView {
+  spec tracks = program.draft.value.tracks
+  claim if succeeds { timing.are_timings_of(result.steps, tracks) }
+  claim if succeeds {
+    accents.are_checked(result.accents, program.draft.value.accents, result.steps)
+  }
+
+  claim if succeeds {
+    result.beats.lead == tracks.lead.steps.sum(step => step.move.beats)
+      and result.beats.follow == tracks.follow.steps.sum(step => step.move.beats)
+  }
+
   draft = program.draft.value
   beats = draft.tracks.map(track => timing.total_beats(track.steps))
-  steps = draft.tracks.map(track => timing.timed(track.steps))
+  steps = timing.both_timed(draft.tracks)
   DraftView {
     id: Id(program.id),
     revision: program.revision,
@@ -101,7 +112,7 @@ pub fn of(edit tx: Tx, coach: Coach, program: Program) -> DraftView {
     status: program.status,
     beats,
     sections: List.filled_by(draft.sections.size, at => section_view(draft, at, steps)),
-    accents: draft.accents.map(accent => accents.check(accent, steps)),
+    accents: accents.check_all(draft.accents, steps),
     since_approval: since_approval(edit tx, coach, program, steps),
     steps,
     breaks: breaks(edit tx, coach, draft, beats),

@@ -109,7 +109,7 @@ fn list(
     """)
 
   page = tx.page<Comment>(comments, "id", paging.page())
-  steps = tracks.map(track => timing.timed(track.steps))
+  steps = timing.both_timed(tracks)
   Page {
     items: page.items.map(comment => view(comment, steps.of(comment.partner))),
     next: page.next,

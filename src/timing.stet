@@ -1,20 +1,25 @@
 // Where steps fall in the music. The first beat is 1, as musicians count.
 import json { Json }
 import ./moves { Beats, Move }
-import ./track { Step }
+import ./pair { Pair }
+import ./track { Step, Track }
 
 pub fn total_beats(steps: [Step]) -> Beats { steps.sum(step => step.move.beats) }
 
 // A step, and the beat on which it starts.
 pub data Timed is Json { id: Int, beat: Beats, move: Move }
 
-pub fn timed(steps: [Step]) -> List<Timed> {
-  claim result.size == steps.size
-  claim every at, step in steps {
-    result[at].id == step.id
-      and result[at].move == step.move
-      and result[at].beat == 1 + steps[..at].sum(each => each.move.beats)
+// Whether `placed` are these steps, each on the beat where the one before it ends.
+pub spec fn is_timing_of(placed: [Timed], steps: [Step]) -> Bool {
+  placed.size == steps.size and every at, step in steps {
+    placed[at].id == step.id
+      and placed[at].move == step.move
+      and placed[at].beat == 1 + steps[..at].sum(each => each.move.beats)
   }
+}
+
+pub fn timed(steps: [Step]) -> List<Timed> {
+  claim is_timing_of(result, steps)
 
   var placed = List<Timed>(), beat: Beats = 1
   for step in steps {
@@ -23,6 +28,17 @@ pub fn timed(steps: [Step]) -> List<Timed> {
   }
 
   placed
+}
+
+// Whether each partner is given their own steps.
+pub spec fn are_timings_of(placed: Pair<List<Timed>>, tracks: Pair<Track>) -> Bool {
+  is_timing_of(placed.lead, tracks.lead.steps) and is_timing_of(placed.follow, tracks.follow.steps)
+}
+
+pub fn both_timed(tracks: Pair<Track>) -> Pair<List<Timed>> {
+  claim are_timings_of(result, tracks)
+
+  tracks.map(track => timed(track.steps))
 }
 
 pub fn find_step(steps: [Timed], id: Int) -> Timed? { steps.first_where(step => step.id == id) }

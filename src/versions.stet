@@ -33,12 +33,15 @@ pub data Version is Row {
 }
 
 pub fn Version.timed(self) -> Pair<List<Timed>> {
-  @steps.value.tracks.map(track => timing.timed(track.steps))
+  claim timing.are_timings_of(result, @steps.value.tracks)
+
+  timing.both_timed(@steps.value.tracks)
 }
 
 pub fn Version.checked_accents(self) -> List<Checked> {
-  steps = @timed()
-  @accents.value.value.map(accent => accents.check(accent, steps))
+  claim accents.are_checked(result, @accents.value.value, @timed())
+
+  accents.check_all(@accents.value.value, @timed())
 }
 
 pub fn find(edit tx: Tx, rows: sql.Rows<Versions>, program_id: Int, number: Int) -> Version {
@@ -104,13 +107,23 @@ data VersionView is Json {
   accents: List<Checked>,
 }
 
-fn show(caller: SignedIn<Text>, edit tx: Tx, id: Int, number: Int) -> VersionView {
-  version = find(edit tx, access.visible_versions(caller), id, number)
+fn Version.view(self) -> VersionView {
+  claim result.number == @number and timing.are_timings_of(result.steps, @steps.value.tracks)
+  claim accents.are_checked(result.accents, @accents.value.value, result.steps)
+
+  // The one total is right for both partners.
+  claim result.beats == @steps.value.tracks.lead.steps.sum(step => step.move.beats)
+  claim result.beats == @steps.value.tracks.follow.steps.sum(step => step.move.beats)
+
   VersionView {
-    number,
-    approved_at: version.approved_at,
-    beats: timing.total_beats(version.steps.value.tracks.lead.steps),
-    steps: version.timed(),
-    accents: version.checked_accents(),
+    number: @number,
+    approved_at: @approved_at,
+    beats: timing.total_beats(@steps.value.tracks.lead.steps),
+    steps: @timed(),
+    accents: @checked_accents(),
   }
+}
+
+fn show(caller: SignedIn<Text>, edit tx: Tx, id: Int, number: Int) -> VersionView {
+  find(edit tx, access.visible_versions(caller), id, number).view()
 }
