@@ -85,6 +85,27 @@ fn since_approval(
   program: Program,
   steps: Pair<List<Timed>>,
 ) -> Pair<Changes>? {
+  // Each partner's steps are compared with their own in the latest version.
+  claim if succeeds { (result is none) == (program.latest_version is none) }
+  claim if succeeds and result is some(changes) {
+    any versions.find(_, _, id, number) returned latest {
+      id == program.id
+        and program.latest_version == number
+        and relearn.tells(
+          changes.lead.relearn,
+          changes.lead.dropped,
+          latest.timed().lead,
+          steps.lead,
+        )
+        and relearn.tells(
+          changes.follow.relearn,
+          changes.follow.dropped,
+          latest.timed().follow,
+          steps.follow,
+        )
+    }
+  }
+
   number = try program.latest_version
   known = versions.find(edit tx, access.versions(coach).read_only(), program.id, number).timed()
   each_partner(who => relearn.compare(known.of(who), steps.of(who)))

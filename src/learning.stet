@@ -10,7 +10,7 @@ import ./accents { Checked }
 import ./pair { Pair, Partner }
 import ./relearn { Lesson }
 import ./timing { Timed }
-import ./versions
+import ./versions { Version }
 
 pub fn add_routes(edit router: http.Router<Text>) {
   router.query("GET /programs/:id/changes", show_changes)
@@ -40,6 +40,53 @@ data ChangesView is Json {
   lost_accents: List<Checked>,
 }
 
+// Whether `told` takes that partner from their steps in `learned` to their steps in `latest`.
+spec fn brings_up_to_date(
+  told: PartChanges,
+  partner: Partner,
+  learned: Version?,
+  latest: Version,
+) -> Bool {
+  now = latest.timed().of(partner)
+  match learned {
+    some(known) => told.since == known.number
+      and relearn.tells(told.relearn, told.dropped, known.timed().of(partner), now)
+    none => told.since is none and relearn.tells(told.relearn, told.dropped, [], now)
+  }
+}
+
+// `learned` has the version that each partner knows.
+fn changes_between(learned: Pair<Version?>, latest: Version) -> ChangesView {
+  claim result.version == latest.number
+  claim brings_up_to_date(result.lead, :lead, learned.lead, latest)
+  claim brings_up_to_date(result.follow, :follow, learned.follow, latest)
+
+  // An accent is listed exactly when it isn't on its step.
+  claim every each in latest.checked_accents() {
+    result.lost_accents.has(each) == (each.state is not :on_its_step)
+  }
+
+  claim every each in result.lost_accents { latest.checked_accents().has(each) }
+
+  steps = latest.timed()
+  parts = pair.each_partner(partner => {
+    known: List<Timed> = match learned.of(partner) {
+      some(version) => version.timed().of(partner)
+      none => []
+    }
+
+    changes = relearn.compare(known, steps.of(partner))
+    PartChanges {
+      since: learned.of(partner)?.number,
+      relearn: changes.relearn,
+      dropped: changes.dropped,
+    }
+  })
+
+  lost_accents = latest.checked_accents().filter(accent => accent.state is not :on_its_step)
+  ChangesView { version: latest.number, lead: parts.lead, follow: parts.follow, lost_accents }
+}
+
 // Without `since`, each part is compared with the version that its own skater has learned.
 data Baseline is http.Query { since: Int? = none }
 
@@ -50,21 +97,13 @@ fn show_changes(caller: SignedIn<Text>, edit tx: Tx, id: Int, asked: Baseline) -
 
   rows = access.visible_versions(caller)
   latest = versions.find(edit tx, rows, id, number)
-  (steps, learned) =
-    (latest.timed(), Pair { lead: progress.lead_learned, follow: progress.follow_learned })
-  parts = pair.each_partner(partner => {
-    since = asked.since else learned.of(partner)
-    known: List<Timed> = match since {
-      some(earlier) => versions.find(edit tx, rows, id, earlier).timed().of(partner)
-      none => []
-    }
-
-    changes = relearn.compare(known, steps.of(partner))
-    PartChanges { since, relearn: changes.relearn, dropped: changes.dropped }
+  numbers = Pair { lead: progress.lead_learned, follow: progress.follow_learned }
+  learned = pair.each_partner(partner => {
+    since = try (asked.since else numbers.of(partner))
+    some(versions.find(edit tx, rows, id, since))
   })
 
-  lost_accents = latest.checked_accents().filter(accent => accent.state is not :on_its_step)
-  ChangesView { version: number, lead: parts.lead, follow: parts.follow, lost_accents }
+  changes_between(learned, latest)
 }
 
 data Learned is Json { version: Int }

@@ -29,20 +29,38 @@ fn lesson(learned: [Timed], step: Timed) -> Lesson {
   Lesson { reason, step, was }
 }
 
-pub fn compare(learned: [Timed], now: [Timed]) -> Changes {
+spec fn has_its_reason(lesson: Lesson, learned: [Timed]) -> Bool {
+  match lesson.was {
+    none => lesson.reason is :new and not learned.any(each => each.id == lesson.step.id)
+    some(was) => learned.has(was)
+      and was.id == lesson.step.id
+      and lesson.reason == if was.move == lesson.step.move { :moved } else { :changed }
+  }
+}
+
+// Whether `relearn` and `dropped` are what to tell a skater who knows `learned`.
+pub spec fn tells(relearn: [Lesson], dropped: [Timed], learned: [Timed], now: [Timed]) -> Bool {
   // A step is to be relearned exactly when they don't already skate that move on that beat.
-  claim every step in now {
-    skates(learned, step) or result.relearn.any(each => each.step == step)
+  misses_none = every step in now {
+    skates(learned, step) or relearn.any(each => each.step == step)
   }
 
-  claim every each in result.relearn { now.has(each.step) and not skates(learned, each.step) }
+  adds_none = every each in relearn {
+    now.has(each.step) and not skates(learned, each.step) and has_its_reason(each, learned)
+  }
 
   // Nothing that they skate now goes away without their being told.
-  claim every was in learned {
-    skates(now, was)
-      or result.dropped.has(was)
-      or result.relearn.any(each => each.step.id == was.id)
+  hides_none = every was in learned {
+    skates(now, was) or dropped.has(was) or relearn.any(each => each.step.id == was.id)
   }
+
+  // They're never told to drop a step that they still need.
+  keeps_the_rest = every was in dropped { learned.has(was) and not skates(now, was) }
+  misses_none and adds_none and hides_none and keeps_the_rest
+}
+
+pub fn compare(learned: [Timed], now: [Timed]) -> Changes {
+  claim tells(result.relearn, result.dropped, learned, now)
 
   relearn = now.filter(step => not has_twin(learned, step)).map(step => lesson(learned, step))
   dropped = learned.filter(was => {
