@@ -50,13 +50,18 @@ data CommentView is Json {
 
 CommentView is row_ids.Searchable { skip written_for, step }
 
-fn view(comment: Comment, steps: [Timed]) -> CommentView {
-  claim (result.state is :set_aside) == not steps.any(step => step.id == comment.step_id)
+fn view(comment: Comment, steps: Pair<List<Timed>>) -> CommentView {
+  spec own = steps.of(comment.partner)
+  claim result.id == comment.id
+    and result.partner == comment.partner
+    and result.text == comment.text
+  claim (result.state is :set_aside) == not own.any(step => step.id == comment.step_id)
   claim (result.state is :set_aside) == (result.step is none)
-  claim if result.step is some(step) { step.id == comment.step_id and steps.has(step) }
+  claim if result.step is some(step) { step.id == comment.step_id and own.has(step) }
+  claim (result.state is :attached) == (result.step?.move == comment.written_for.value)
 
   Comment { id, author_id, created_at, partner, step_id, written_for, text } = comment
-  step = timing.find_step(steps, step_id)
+  step = timing.find_step(steps.of(partner), step_id)
   state: State = match step {
     none => :set_aside
     some(now) => if now.move == written_for.value { :attached } else { :step_changed }
@@ -78,9 +83,8 @@ type Words = Text where 1 <= it.char_count() <= 2000
 data NewComment is Json { partner: Partner, step_id: Int, text: Words }
 
 fn add(caller: SignedIn<Text>, edit tx: Tx, id: Int, new: NewComment) -> Created<CommentView> {
-  tracks = versions.tracks_shown_to(caller, edit tx, id)
-  steps = timing.timed(tracks.of(new.partner).steps)
-  step = timing.find_step(steps, new.step_id)
+  steps = timing.both_timed(versions.tracks_shown_to(caller, edit tx, id))
+  step = timing.find_step(steps.of(new.partner), new.step_id)
     else fail error.conflict("That partner has no such step.", code: "no_such_step")
 
   own = access.own_comments(caller)
@@ -110,10 +114,7 @@ fn list(
 
   page = tx.page<Comment>(comments, "id", paging.page())
   steps = timing.both_timed(tracks)
-  Page {
-    items: page.items.map(comment => view(comment, steps.of(comment.partner))),
-    next: page.next,
-  }
+  Page { items: page.items.map(comment => view(comment, steps)), next: page.next }
 }
 
 fn remove(caller: SignedIn<Text>, edit tx: Tx, id: Int, feedback_id: Int) {
@@ -122,11 +123,21 @@ fn remove(caller: SignedIn<Text>, edit tx: Tx, id: Int, feedback_id: Int) {
 
 data Attachment is Row { id: Int, partner: Partner, step_id: Int }
 
+fn without_steps(all: [Attachment], tracks: Pair<Track>) -> List<Int> {
+  claim every id: Int {
+    result.has(id) == all.any(each => {
+      each.id == id and not tracks.of(each.partner).steps.any(step => step.id == each.step_id)
+    })
+  }
+
+  all.filter(each => not tracks.of(each.partner).has(each.step_id)).map(each => each.id)
+}
+
 // Returns the ids of the feedback whose steps aren't among these.
 pub fn set_aside(edit tx: Tx, coach: Coach, program_id: Int, tracks: Pair<Track>) -> List<Int> {
   all = tx.all<Attachment>("""
     select id, partner, step_id from {access.comments(coach)} where program_id = {program_id} order by id
     """)
 
-  all.filter(each => not tracks.of(each.partner).has(each.step_id)).map(each => each.id)
+  without_steps(all, tracks)
 }

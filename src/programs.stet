@@ -6,7 +6,7 @@ import server/http { Created }
 import server/row
 import server/verbs { Verbs }
 import ./access { Coach }
-import ./accents { Accents }
+import ./accents { Accent, Accents }
 import ./draft { Draft, Use, max_sections }
 import ./draft_view { DraftView }
 import ./drafts { Program }
@@ -91,10 +91,20 @@ fn preview_splice(coach: Coach, edit tx: Tx, id: Int, wanted: Splice) -> DraftVi
 
 data NewAccents is Json { revision: Int, accents: Accents }
 
-fn set_accents(coach: Coach, edit tx: Tx, id: Int, new: NewAccents) -> DraftView {
-  program = drafts.find_to_change(edit tx, coach, id, new.revision)
-  var draft = program.draft.value
-  for at, accent in new.accents {
+spec fn can_be_marked(draft: Draft, accent: Accent) -> Bool {
+  (any step in draft.tracks.of(accent.partner).steps { step.id == accent.step_id })
+    or any was in draft.accents {
+      was.partner == accent.partner and was.step_id == accent.step_id
+    }
+}
+
+fn with_accents(draft: Draft, marked: Accents) -> Draft {
+  claim succeeds == every accent in marked { can_be_marked(draft, accent) }
+  claim if succeeds {
+    result.accents == marked and result.sections == draft.sections and result.tracks == draft.tracks
+  }
+
+  for at, accent in marked {
     // One that has lost its step can be sent back, so that the coach can mend them one at a time.
     is_known =
       draft.accents.any(was => was.partner == accent.partner and was.step_id == accent.step_id)
@@ -106,7 +116,13 @@ fn set_accents(coach: Coach, edit tx: Tx, id: Int, new: NewAccents) -> DraftView
     }
   }
 
-  draft.accents = new.accents
-  saved = drafts.save(edit tx, coach, program, draft)
+  var changed = draft
+  changed.accents = marked
+  changed
+}
+
+fn set_accents(coach: Coach, edit tx: Tx, id: Int, new: NewAccents) -> DraftView {
+  program = drafts.find_to_change(edit tx, coach, id, new.revision)
+  saved = drafts.save(edit tx, coach, program, with_accents(program.draft.value, new.accents))
   draft_view.of(edit tx, coach, saved)
 }
