@@ -37,7 +37,7 @@ pub fn fault(tracks: Pair<Track>) -> Fault? {
   none
 }
 
-spec fn can_be_skated(lead: [Step], follow: [Step]) -> Bool {
+pub spec fn can_be_skated(lead: [Step], follow: [Step]) -> Bool {
   lead.size > 0
     and lead.sum(step => step.move.beats) == follow.sum(step => step.move.beats)
     and (every at in 1..lead.size { lead[at].move.start == lead[at - 1].move.end })

@@ -48,6 +48,12 @@ pub spec fn Draft.passage(self, from: Int, to: Int, partner: Partner) -> [Step] 
 
 spec fn Draft.section(self, at: Int, partner: Partner) -> [Step] { @passage(at, at + 1, partner) }
 
+// Whether feedback on any step of `earlier` can only be on that same step here, or be set aside.
+pub spec fn Draft.keeps_ids_of(self, earlier: Draft) -> Bool {
+  @tracks.lead.keeps_ids_of(earlier.tracks.lead)
+    and @tracks.follow.keeps_ids_of(earlier.tracks.follow)
+}
+
 // Returns the position in that partner's track at which a section starts.
 pub fn Draft.start_of(self, section: Size, partner: Partner) -> Size {
   claim result == @steps_before(section, partner)
@@ -190,10 +196,7 @@ pub fn Draft.spliced(self, from: Size, to: Size, uses: [Use]) -> Draft {
   }
 
   // Feedback never lands on another step.
-  claim if succeeds {
-    result.tracks.lead.keeps_ids_of(@tracks.lead)
-      and result.tracks.follow.keeps_ids_of(@tracks.follow)
-  }
+  claim if succeeds { result.keeps_ids_of(self) }
 
   // It's only refused if a partner skates a step twice in the passage.
   claim if fails {
@@ -278,14 +281,12 @@ pub fn Draft.with_phrase(self, phrase_id: Int, edited: Phrase) -> Draft {
   }
 
   // Feedback never lands on another step.
-  claim result.tracks.lead.keeps_ids_of(@tracks.lead)
-    and result.tracks.follow.keeps_ids_of(@tracks.follow)
+  claim result.keeps_ids_of(self)
 
   var draft = self
   for at, section in @sections {
     invariant draft.sections.size == @sections.size and draft.accents == @accents
-    invariant draft.tracks.lead.keeps_ids_of(@tracks.lead)
-    invariant draft.tracks.follow.keeps_ids_of(@tracks.follow)
+    invariant draft.keeps_ids_of(self)
     invariant every i in 0..@sections.size {
       if i < at and @sections[i].phrase_id == phrase_id {
         draft.is_updated(i, self, edited)

@@ -38,6 +38,23 @@ pub fn find_to_change(edit tx: Tx, coach: Coach, id: Int, seen: Int) -> Program 
 
 // Returns the program as `save` would leave it. If nothing has changed, it stays approved.
 pub fn revised(program: Program, take draft: Draft) -> Program {
+  spec tracks = (old draft).tracks
+  spec is_same = (old draft) == program.draft.value
+  claim if is_same { succeeds and result == program } else { fails == (old draft).is_too_long() }
+
+  // Any change ends an approval, and makes the last revision stale.
+  claim if succeeds and not is_same {
+    result.draft.value == old draft
+      and result.revision == program.revision + 1
+      and result.latest_version == program.latest_version
+      and result.status
+        == if approved.can_be_skated(tracks.lead.steps, tracks.follow.steps) {
+          :ready
+        } else {
+          :unfinished
+        }
+  }
+
   if draft == program.draft.value { return program }
   if draft.is_too_long() {
     fail error.conflict(
@@ -53,6 +70,9 @@ pub fn revised(program: Program, take draft: Draft) -> Program {
 data PhraseUse is Row { program_id: Int, phrase_id: Int }
 
 pub fn save(edit tx: Tx, coach: Coach, before: Program, take draft: Draft) -> Program {
+  // No route can make feedback or an accent land on another step.
+  proved require draft.keeps_ids_of(before.draft.value)
+
   after = revised(before, draft)
   if after.revision == before.revision { return after }
   tx.save(access.programs(coach), before, after)

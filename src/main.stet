@@ -18,6 +18,27 @@ import ./library
 import ./programs
 import ./roster
 import ./versions
+import ./drafts
+
+// Only these functions write to the database. So a new route that changes a draft has to go through
+// `drafts.save`, and prove what that requires.
+claim never uses Db.write except [
+  accounts.add_coach,
+  accounts.add_skater,
+  accounts.issue_token,
+  library.accept_part,
+  library.insert,
+  library.save,
+  library.remove,
+  programs.add,
+  programs.remove,
+  drafts.save,
+  versions.approve,
+  roster.set_skaters,
+  learning.mark_learned,
+  feedback.add,
+  feedback.remove,
+]
 
 fn add_routes(edit router: http.Router<Text>) {
   accounts.add_routes(edit router)
