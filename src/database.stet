@@ -110,5 +110,26 @@ pub Migrations is db.Schema {
       "add_program_learned",
       "alter table program add lead_learned bigint, add follow_learned bigint",
     ),
+    // A skater who seems to know more than they do wouldn't be told what to learn.
+    db.step(
+      "learned_is_approved",
+      """
+        alter table program add constraint learned_is_approved check (
+          greatest(lead_learned, follow_learned, 0) <= coalesce(latest_version, 0))
+        """,
+    ),
+    db_rules.on_update(
+      "new_skater_has_learned_nothing",
+      "program",
+      """
+        (new.lead_id is not distinct from old.lead_id or new.lead_learned is null)
+          and (new.follow_id is not distinct from old.follow_id or new.follow_learned is null)
+        """,
+    ),
+    db_rules.on_delete(
+      "version_goes_with_its_program",
+      "version",
+      "not exists (select 1 from program where id = old.program_id)",
+    ),
   ]
 }
