@@ -3,6 +3,9 @@
 ## Open questions about the spec
 - **When do skaters see a change?** Here, once the coach approves it. Until then they keep the last
   approved version, even if a phrase in it has been edited.
+- **May skaters get a glimpse of the draft?** They get two. A program's `status` is its draft's. And
+  if the coach writes feedback on an approved step that the draft has since changed, skaters see it
+  at once, with the new move as its `written_for`.
 - **Must the partners be in the same hold at the same time?** The spec gives each partner a hold,
   and asks only that each one's steps connect. So approval doesn't compare one partner's hold with
   the other's, and their beats have to agree only in total.
