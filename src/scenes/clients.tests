@@ -121,7 +121,12 @@ data Accent is json.Json { name: Text, beat: Int, partner: Text, step_id: Int }
 
 // Each is a beat, and the id of that partner's step that's meant for it.
 pub fn Program.set_accents(self, marks: [(Int, Int)], partner: Str = "lead") -> Reply {
-  accents = marks.map(((beat, step_id)) => Accent { name: "cymbal", beat, partner, step_id })
+  @set_mixed_accents(marks.map(((beat, step_id)) => (partner, beat, step_id)))
+}
+
+pub fn Program.set_mixed_accents(self, marks: [(Str, Int, Int)]) -> Reply {
+  accents =
+    marks.map(((partner, beat, step_id)) => Accent { name: "cymbal", beat, partner, step_id })
   body = json.object().put("revision", @draft().int_at("revision")).put("accents", accents)
   @coach.put("{@path}/accents", body.finish())
 }

@@ -3,32 +3,51 @@
 import json
 import keys
 import server/scenarios { Reply, TestClient, kill, start }
-import ./clients { Program, add_coach, add_program, column, fake_keys, phrase_json, with_server }
+import ./clients {
+  Program, Skater, add_coach, add_program, add_skater, column, fake_keys, phrase_json, with_server,
+}
 
 with scenarios
 with Keys, keys.KeyChecks = fake_keys()
 
 const partners: [Str] = ["lead", "follow"]
 
-// `id` is the server's, and none until the step has been sent.
-data Step { id: Int?, starts_left: Bool, ends_left: Bool, beats: Int }
+// `id` is the server's, and none until the step has been sent. Every step ends in a waltz hold, and
+// starts in one if `hold` is 0. Otherwise that's 1 for a kilian hold, or -1 for its reverse.
+data Step { id: Int?, starts_left: Bool, ends_left: Bool, beats: Int, hold: Int = 0 }
 data Phrase { id: Int, parts: List<List<Step>> }
 
 // `tag` tells the uses of a phrase apart.
 data Use { tag: Int, phrase: Int, is_mirrored: Bool }
-data Note { partner: Int, tag: Int, step_id: Int? }
+
+// One partner's step in one use of a phrase.
+data Place { partner: Int, tag: Int, step_id: Int? }
+data Placed { place: Place, step: Step, beat: Int }
+
+// `approvals` is how many there had been when it was written.
+data Note { id: Int, place: Place, approvals: Int }
+data Accent { place: Place, beat: Int, server_id: Int }
+data Version { body: Text, steps: List<Placed>, accents: List<Accent> }
 
 data Dance {
   server: Program,
+  skaters: List<Skater>,
+  learned: List<Int?> = [none, none],
   uses: List<Use> = [],
   notes: List<Note> = [],
-  versions: List<Text> = [],
+  accents: List<Accent> = [],
+  versions: List<Version> = [],
 }
 
 data Model { coach: TestClient, phrases: List<Phrase>, dances: List<Dance>, tags: Int = 0 }
 
 fn flipped(step: Step) -> Step {
-  Step { ..step, starts_left: not step.starts_left, ends_left: not step.ends_left }
+  Step {
+    ..step,
+    starts_left: not step.starts_left,
+    ends_left: not step.ends_left,
+    hold: -step.hold,
+  }
 }
 
 // One partner's steps, each with the tag of its use.
@@ -38,12 +57,26 @@ fn Model.steps(self, dance: Dance, partner: Int) -> List<(Int, Step)> {
   }))
 }
 
+// Both partners' steps, each with its beat.
+fn Model.placed(self, dance: Dance) -> List<Placed> {
+  var placed = List<Placed>()
+  for partner in 0..2 {
+    var beat = 1
+    for (tag, step) in @steps(dance, partner) {
+      placed.push(Placed { place: Place { partner, tag, step_id: step.id }, step, beat })
+      beat += step.beats
+    }
+  }
+
+  placed
+}
+
 fn Model.breaks(self, dance: Dance) -> List<Int> {
   var found = List<Int>()
   for partner in 0..2 {
     steps = @steps(dance, partner)
     for at in 1..steps.size {
-      if steps[at].1.starts_left == steps[at - 1].1.ends_left { continue }
+      if steps[at].1.starts_left == steps[at - 1].1.ends_left and steps[at].1.hold == 0 { continue }
       found.push_unique(
         dance.uses.find_where(use => use.tag == steps[at].0) else panic("it's used")
       )
@@ -58,40 +91,103 @@ fn Model.is_sound(self, dance: Dance) -> Bool {
   totals[0] > 0 and totals[0] == totals[1] and @breaks(dance).is_empty()
 }
 
-fn Model.compare(self, dance: Dance) {
-  draft = dance.server.draft()
+fn beats_of(steps: [Placed]) -> Text { steps.map(each => "{each.beat}.00").join(" ") }
+
+fn beat_of(steps: [Placed], place: Place) -> Int? {
+  steps.first_where(each => each.place == place)?.beat
+}
+
+fn expect_steps(reply: Reply, placed: [Placed]) {
   for partner, name in partners {
-    steps = @steps(dance, partner).map(each => each.1)
-    expect column(draft, "steps.{name}", "move.beats")
-      == steps.map(step => "{step.beats}.00").join(" ")
-    expect column(draft, "steps.{name}", "move.end.foot")
-      == steps.map(step => if step.ends_left { "left" } else { "right" }).join(" ")
+    own = placed.filter(each => each.place.partner == partner)
+    expect column(reply, "steps.{name}", "beat") == beats_of(own)
+    expect column(reply, "steps.{name}", "move.beats")
+      == own.map(each => "{each.step.beats}.00").join(" ")
+    expect column(reply, "steps.{name}", "move.end.foot")
+      == own.map(each => if each.step.ends_left { "left" } else { "right" }).join(" ")
+    expect column(reply, "steps.{name}", "move.start.hold")
+      == own.map(each => ["reverse_kilian", "waltz", "kilian"][each.step.hold + 1]).join(" ")
   }
+}
 
-  expect column(draft, "breaks", "at") == @breaks(dance).map(at => "{at}").join(" ")
-  expect (draft.text_at("status") != "unfinished") == @is_sound(dance)
+// That partner's steps that they don't skate on the same beat in `others`.
+fn missing_from(others: [Placed], steps: [Placed], partner: Int) -> List<Placed> {
+  steps.filter(
+    one => one.place.partner == partner and not others.any(other => {
+      other.place.partner == partner
+        and other.beat == one.beat
+        and Step { ..other.step, id: one.step.id } == one.step
+    })
+  )
+}
 
-  listed = @coach.get("{dance.server.path}/feedback")
-  expect listed.int_at("items.size") == dance.notes.size
-  for index, note in dance.notes {
-    steps = @steps(dance, note.partner)
-    match steps.find_where(((tag, step)) => tag == note.tag and step.id == note.step_id) {
-      some(at) => expect listed.text_at("items.{index}.step.beat")
-        == "{1 + steps[..at].sum(each => each.1.beats)}.00"
+fn expect_changes(reply: Reply, path: Str, partner: Int, known: [Placed], now: [Placed]) {
+  relearn = missing_from(known, now, partner)
+  dropped = missing_from(now, known, partner).filter(was => beat_of(relearn, was.place) is none)
+  expect column(reply, "{path}.relearn", "step.beat") == beats_of(relearn)
+  expect column(reply, "{path}.dropped", "beat") == beats_of(dropped)
+}
+
+fn accent_states(accents: [Accent], steps: [Placed]) -> List<Text> {
+  accents.map(accent => match beat_of(steps, accent.place) {
+    some(beat) => if beat == accent.beat { "on_its_step" } else { "step_moved" }
+    none => "step_removed"
+  })
+}
+
+fn expect_feedback(listed: Reply, notes: [Note], steps: [Placed]) {
+  expect column(listed, "items", "id") == notes.map(note => "{note.id}").join(" ")
+  for index, note in notes {
+    match beat_of(steps, note.place) {
+      some(beat) => expect listed.text_at("items.{index}.step.beat") == "{beat}.00"
       none => expect listed.text_at("items.{index}.state") == "set_aside"
     }
   }
+}
 
-  for index, body in dance.versions {
-    expect @coach.get("{dance.server.path}/versions/{index + 1}").body == body
+fn Model.compare(self, dance: Dance) {
+  (path, draft, steps) = (dance.server.path, dance.server.draft(), @placed(dance))
+  expect_steps(draft, steps)
+  expect column(draft, "breaks", "at") == @breaks(dance).map(at => "{at}").join(" ")
+  expect (draft.text_at("status") != "unfinished") == @is_sound(dance)
+  expect column(draft, "accents", "state") == accent_states(dance.accents, steps).join(" ")
+
+  aside = dance.notes.filter(note => beat_of(steps, note.place) is none)
+  expect draft.json_at("set_aside_feedback") == json.encode(aside.map(note => note.id))
+  expect_feedback(@coach.get("{path}/feedback"), dance.notes, steps)
+
+  for index, version in dance.versions {
+    expect @coach.get("{path}/versions/{index + 1}").body == version.body
   }
+
+  latest = dance.versions.last() else panic("each program begins approved")
+  told = dance.skaters[0].client.get("{path}/changes")
+  for partner, name in partners {
+    expect_changes(draft, "since_approval.{name}", partner, latest.steps, steps)
+    known = if dance.learned[partner] is some(number) {
+      dance.versions[number - 1].steps
+    } else {
+      []
+    }
+
+    expect_changes(told, name, partner, known, latest.steps)
+  }
+
+  lost = accent_states(latest.accents, latest.steps).filter(state => state != "on_its_step")
+  expect column(told, "lost_accents", "state") == lost.join(" ")
+
+  shown = dance.notes.filter(
+    note => note.approvals < dance.versions.size or beat_of(latest.steps, note.place) is not none
+  )
+  expect_feedback(dance.skaters[1].client.get("{path}/feedback"), shown, latest.steps)
 }
 
 fn shorthand(steps: [Step]) -> Text {
   steps
     .map(step => {
       id = if step.id is some(known) { "{known}=" } else { "" }
-      "{id}{if step.starts_left { "L" } else { "R" }}>{if step.ends_left { "L" } else { "R" }}:{step.beats}"
+      start = "{if step.starts_left { "L" } else { "R" }}{["q", "", "k"][step.hold + 1]}"
+      "{id}{start}>{if step.ends_left { "L" } else { "R" }}:{step.beats}"
     })
     .join(" ")
 }
@@ -108,14 +204,17 @@ fn Phrase.note_ids(edit self, reply: Reply) {
 }
 
 type Pick = Int where 0 <= it <= 5  // It's taken modulo the number of choices.
-type Edit = mirror | drop_first(Pick) | add_last(Pick) | lengthen(Pick)
+type Edit = mirror | drop_first(Pick) | add_last(Pick) | lengthen(Pick) | change_hold(Pick)
 
 type Action =
   | splice(at: Pick, removes: Bool, phrase: Pick?, is_mirrored: Bool)
   | swap(at: Pick)
   | rewrite(phrase: Pick, change: Edit)
   | comment(partner: Pick, step: Pick)
+  | accent(partner: Pick, step: Pick)
   | approve
+  | learn(partner: Pick, version: Pick)
+  | take_over(partner: Pick)
   | crash
 
 fn Model.rewrite(edit self, index: Int, change: Edit) {
@@ -135,6 +234,10 @@ fn Model.rewrite(edit self, index: Int, change: Edit) {
       part.push(Step { id: none, starts_left: is_left, ends_left: not is_left, beats: 1 })
     }
     :lengthen(who) => phrase.parts[who % 2][0].beats += 1
+    :change_hold(who) => {
+      edit first = phrase.parts[who % 2][0]
+      first.hold = if first.hold == 0 { 1 } else { 0 }
+    }
   }
 
   phrase.note_ids(@coach.put(path, phrase.json(revision)))
@@ -168,14 +271,37 @@ fn Model.act(edit self, which: Int, action: Action) {
         == 200
     }
     :rewrite(phrase, change) => @rewrite(phrase % 2, change)
-    :comment(who, pick) => @comment(edit dance, who % 2, pick)
+    :comment(who, pick) => if @pick_step(dance, who % 2, pick) is some((placed, step_id)) {
+      id = dance.server.comment(@coach, partners[who % 2], step_id).int_at("id")
+      dance.notes.push(Note { id, place: placed.place, approvals: dance.versions.size })
+    }
+    :accent(who, pick) => if @pick_step(dance, who % 2, pick) is some((placed, server_id)) {
+      dance.accents.push(Accent { place: placed.place, beat: placed.beat, server_id })
+      marks = dance.accents.map(each => (partners[each.place.partner], each.beat, each.server_id))
+      expect dance.server.set_mixed_accents(marks).status() == 200
+    }
     :approve => if dance.server.draft().text_at("status") != "approved" {
       expect dance.server.approve().status() == if @is_sound(dance) { 201 } else { 409 }
       if @is_sound(dance) {
-        dance.versions.push(
-          @coach.get("{dance.server.path}/versions/{dance.versions.size + 1}").body
-        )
+        shown = @coach.get("{dance.server.path}/versions/{dance.versions.size + 1}")
+        expect_steps(shown, @placed(dance))
+        dance.versions.push(Version {
+          body: shown.body,
+          steps: @placed(dance),
+          accents: dance.accents,
+        })
       }
+    }
+    :learn(who, pick) => {
+      version = dance.versions.size - pick % dance.versions.size
+      body = json.object().put("version", version).finish()
+      expect dance.skaters[who % 2].client.put("{dance.server.path}/learned", body).status() == 204
+      dance.learned[who % 2] = version
+    }
+    :take_over(who) => {
+      dance.skaters[who % 2] = add_skater(@coach, "newcomer")
+      dance.learned[who % 2] = none
+      expect dance.server.set_skaters(dance.skaters[0].id, dance.skaters[1].id).status() == 200
     }
     :crash => {
       kill()
@@ -186,16 +312,16 @@ fn Model.act(edit self, which: Int, action: Action) {
   @dances[which] = dance
 }
 
-fn Model.comment(self, edit dance: Dance, partner: Int, pick: Int) {
-  steps = @steps(dance, partner)
-  if steps.is_empty() { return }
-  at = pick % steps.size
-  id = dance.server.draft().int_at("steps.{partners[partner]}.{at}.id")
-  expect dance.server.comment(@coach, partners[partner], id).status() == 201
-  dance.notes.push(Note { partner, tag: steps[at].0, step_id: steps[at].1.id })
+// Returns one of that partner's steps, and the server's id for it.
+fn Model.pick_step(self, dance: Dance, partner: Int, pick: Int) -> (Placed, Int)? {
+  own = @placed(dance).filter(each => each.place.partner == partner)
+  if own.is_empty() { return none }
+  at = pick % own.size
+  (own[at], dance.server.draft().int_at("steps.{partners[partner]}.{at}.id"))
 }
 
-// Two programs share two phrases, and begin approved and with feedback on half their steps.
+// Two programs share two phrases and a couple. They begin approved and learned, with an accent for
+// each partner and feedback on half their steps.
 fn new_model() -> Model {
   coach = add_coach("ann")
   out = Step { id: none, starts_left: true, ends_left: false, beats: 1 }
@@ -208,16 +334,20 @@ fn new_model() -> Model {
     phrase.note_ids(coach.post("/phrases", phrase.json(`"name":"a"`)))
   }
 
+  skaters = ["scott", "tess"].map(name => add_skater(coach, name))
   var model = Model {
     coach,
     phrases,
-    dances: [0, 1].map(_ => Dance { server: add_program(coach, []) }),
+    dances: [0, 1].map(_ => Dance { server: add_program(coach, []), skaters }),
   }
 
   for which in 0..2 {
     for phrase in [0, which] { model.act(which, :splice(0, false, phrase, false)) }
     for step in 0..3 { model.act(which, :comment(step, step + which)) }
+    for who in 0..2 { model.act(which, :accent(who, 1)) }
+    _ = model.dances[which].server.set_skaters(skaters[0].id, skaters[1].id)
     model.act(which, :approve)
+    for who in 0..2 { model.act(which, :learn(who, 0)) }
   }
 
   model
@@ -225,13 +355,46 @@ fn new_model() -> Model {
 
 type Actions = List<(Bool, Action)> where it.size <= 12
 
+fn play(actions: [(Bool, Action)]) -> Model {
+  var model = new_model()
+  for (is_second, action) in actions {
+    model.act(if is_second { 1 } else { 0 }, action)
+    for dance in model.dances { model.compare(dance) }
+  }
+
+  model
+}
+
 test "the server agrees with a plain model" (actions: Actions) {
   set_time_limit(5m)
+  with_server(() => { _ = play(actions) })
+}
+
+// Generated actions seldom leave a draft that can be approved several times over.
+test "the server agrees with the model through a season of approvals" {
+  season: List<Action> = [
+    :splice(0, false, 1, false),
+    :comment(1, 0),
+    :accent(1, 2),
+    :approve,
+    :learn(1, 0),
+    :rewrite(0, :lengthen(0)),
+    :rewrite(0, :add_last(1)),
+    :rewrite(0, :add_last(0)),
+    :rewrite(0, :add_last(1)),
+    :comment(1, 2),
+    :approve,
+    :take_over(1),
+    :learn(0, 1),
+    :splice(1, true, none, false),
+    :approve,
+    :rewrite(0, :change_hold(1)),
+    :approve,
+    :rewrite(0, :mirror),
+    :crash,
+  ]
+
   with_server(() => {
-    var model = new_model()
-    for (is_second, action) in actions {
-      model.act(if is_second { 1 } else { 0 }, action)
-      for dance in model.dances { model.compare(dance) }
-    }
+    expect play(season.map(action => (true, action))).dances[1].versions.size == 4
   })
 }
