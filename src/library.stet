@@ -88,6 +88,22 @@ type SentPart = List<SentStep> where 1 <= it.size <= max_phrase_steps
 
 // `known` are the steps that this partner had before, which alone may be named by their ids.
 fn accept_part(edit tx: Tx, partner: Partner, sent: SentPart, known: [PhraseStep]) -> Part {
+  claim if succeeds { result.size == sent.size and phrase.connects(result) }
+  claim if succeeds {
+    every at, step in sent { result[at].move == step.move }
+  }
+
+  // A step that's named keeps its id. That's one of this partner's, and no earlier step has it.
+  claim if succeeds {
+    every at, step in sent {
+      if step.id is some(id) {
+        result[at].id == id
+          and known.any(each => each.id == id)
+          and not result[..at].any(each => each.id == id)
+      }
+    }
+  }
+
   fresh =
     tx.execute_all<Int>("select nextval('phrase_step_id') from generate_series(1, {sent.size})")
   var steps = List<PhraseStep>()

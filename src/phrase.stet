@@ -27,7 +27,7 @@ pub fn first_break(part: Part) -> Int? {
   none
 }
 
-spec fn connects(steps: [PhraseStep]) -> Bool {
+pub spec fn connects(steps: [PhraseStep]) -> Bool {
   every at in 1..steps.size { steps[at].move.start == steps[at - 1].move.end }
 }
 

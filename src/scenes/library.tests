@@ -1,7 +1,10 @@
 import keys
 import tasks
 import server/scenarios
-import ./clients { add_coach, add_phrase, fake_keys, phrase_json, with_server }
+import ./clients {
+  add_coach, add_duet, add_link, add_phrase, add_program, column, fake_keys, named, phrase_json,
+  with_server,
+}
 
 with scenarios
 with Keys, keys.KeyChecks = fake_keys()
@@ -28,6 +31,9 @@ test "a phrase needs connected steps for both partners, each with a length" {
     broken = ann.post("/phrases", phrase_json(`"name":"a"`, "L>R:1", "L>R:1 L>R:1"))
     expect broken.status() == 400
     expect broken.text_at("error") == "follow[1] doesn't begin as the previous step ends."
+    expect ann.post("/phrases", phrase_json(`"name":"a"`, "L>R:1 R>L:1 Lk>R:1", "L>R:1"))
+        .text_at("error")
+      == "lead[2] doesn't begin as the previous step ends."
 
     good = phrase_json(`"name":"a"`, "L>R:1", "L>R:1")
     for beats in ["0", "-1", "0.001", "64.01"] {
@@ -105,5 +111,63 @@ test "of two edits at once, one is told to read the phrase again" {
     path = "/phrases/{add_phrase(ann, "L>R:2")}"
     statuses = tasks.map_index(2, _ => ann.post("{path}/mirror", `{"revision":1}`).status())
     expect statuses.sorted() == [200, 409]
+  })
+}
+
+test "a plain copy has each partner's own steps, and is a linking move if its original is" {
+  with_server(() => {
+    ann = add_coach("ann")
+    for id in [add_duet(ann, "L>R:1 R>Lk:1", "r>l:2"), add_link(ann, "L>R:1")] {
+      (original, copied) =
+        (ann.get("/phrases/{id}"), ann.post("/phrases/{id}/copies", named("again")))
+      for field in ["lead", "follow", "is_link"] {
+        expect copied.json_at(field) == original.json_at(field)
+      }
+    }
+  })
+}
+
+test "an edit changes the name and the kind of a phrase only if it sends them" {
+  with_server(() => {
+    ann = add_coach("ann")
+    path = "/phrases/{add_link(ann, "L>R:1")}"
+    renamed = ann.put(path, phrase_json(`"revision":1,"name":"chasse"`, "L>R:1", "L>R:1"))
+    expect renamed.text_at("name") == "chasse" and renamed.json_at("is_link") == "true"
+    demoted = ann.put(path, phrase_json(`"revision":2,"is_link":false`, "L>R:1", "L>R:1"))
+    expect demoted.text_at("name") == "chasse" and demoted.json_at("is_link") == "false"
+  })
+}
+
+test "an edit that's stale, is broken or gives the follow a step of the lead's changes nothing" {
+  with_server(() => {
+    ann = add_coach("ann")
+    path = "/phrases/{add_duet(ann, "L>L:1", "r>r:1")}"
+    before = ann.post("{path}/mirror", `{"revision":1}`)
+    for (fields, follow, code) in [
+      (`"revision":1`, "r>r:2", "stale_revision"),
+      (`"revision":3`, "r>r:2", "stale_revision"),
+      (`"revision":2`, "r>r:1 l>l:1", "phrase_not_connected"),
+      (`"revision":2`, "{before.int_at("lead.0.id")}=r>r:2", "unknown_step"),
+    ] {
+      expect ann.put(path, phrase_json(fields, "L>L:2", follow)).text_at("code") == code
+    }
+
+    expect ann.get(path).body == before.body
+  })
+}
+
+test "a phrase is used by the programs that have it now, and no others" {
+  with_server(() => {
+    ann = add_coach("ann")
+    (turn, glide) = (add_phrase(ann, "L>R:1"), add_phrase(ann, "R>R:4"))
+    programs = [
+      add_program(ann, [turn, glide]),
+      add_program(ann, [turn]),
+      add_program(ann, [glide]),
+    ]
+    _ = programs[0].splice(0, 1, [])
+    ids = programs.map(program => program.draft().text_at("id"))
+    expect column(ann.get("/phrases/{turn}"), "used_by", "id") == ids[1]
+    expect column(ann.get("/phrases/{glide}"), "used_by", "id") == "{ids[0]} {ids[2]}"
   })
 }
