@@ -176,3 +176,52 @@ test "each section shows its steps, and the beat on which each partner starts it
     expect draft.json_at("sections.1.step_ids") == `{"lead":[3,4],"follow":[2]}`
   })
 }
+
+test "each section shows its phrase, and which way round that is" {
+  with_server(() => {
+    ann = add_coach("ann")
+    (turn, glide) = (add_phrase(ann, "L>R:1"), add_phrase(ann, "R>R:4"))
+    draft = add_program(ann, [turn, -glide, -turn]).draft()
+    expect column(draft, "sections", "phrase_id") == "{turn} {glide} {turn}"
+    expect column(draft, "sections", "is_mirrored") == "false true true"
+  })
+}
+
+test "the five best links are offered, starting with one that evens the partners' beats" {
+  with_server(() => {
+    ann = add_coach("ann")
+    for (lead, follow) in [(1, 3), (1, 1), (2, 2), (4, 2), (3, 3), (3, 1), (4, 4)] {
+      fields = "\"name\":\"{lead}-{follow}\",\"is_link\":true"
+      _ = ann.post("/phrases", phrase_json(fields, "R>L:{lead}", "r>l:{follow}"))
+    }
+
+    uneven = add_duet(ann, "L>R:1", "l>r:2")
+    program = add_program(ann, [uneven, uneven])
+    broken = program.draft()
+    expect column(broken, "breaks.0.links", "name") == "3-1 4-2 1-1 2-2 3-3"
+    expect broken.json_at("breaks.0.links.0.beats") == `{"lead":3.00,"follow":1.00}`
+    best = broken.int_at("breaks.0.links.0.phrase_id")
+    expect program.splice(1, 0, [best]).text_at("status") == "ready"
+  })
+}
+
+test "each request about a draft is refused if it names another revision" {
+  with_server(() => {
+    ann = add_coach("ann")
+    program = add_program(ann, [add_phrase(ann, "L>R:1")])
+    before = program.draft()
+    for revision in [1, 3] {
+      for (method, route, fields) in [
+        ("POST", "splices", `,"at":0,"remove":1`),
+        ("POST", "splices/preview", `,"at":0,"remove":1`),
+        ("PUT", "accents", `,"accents":[]`),
+        ("POST", "versions", ""),
+      ] {
+        reply = ann.call(method, "{program.path}/{route}", "\{\"revision\":{revision}{fields}}")
+        expect reply.text_at("code") == "stale_revision"
+      }
+    }
+
+    expect program.draft().body == before.body
+  })
+}
