@@ -1,4 +1,6 @@
+import json
 import keys
+import tasks
 import server/scenarios
 import ./clients {
   add_coach, add_phrase, add_program, add_skater, column, fake_keys, phrase_json, with_server,
@@ -82,5 +84,59 @@ test "a skater deletes their own feedback, and the coach anyone's" {
     expect add_coach("bo").delete(paths[2]).status() == 404
     expect ann.delete(paths[2]).status() == 204
     expect ann.get("{program.path}/feedback").int_at("items.size") == 1
+  })
+}
+
+test "feedback is only deleted through its own program" {
+  with_server(() => {
+    ann = add_coach("ann")
+    (scott, tess, turn) =
+      (add_skater(ann, "scott"), add_skater(ann, "tess"), add_phrase(ann, "L>R:1"))
+    programs = List.filled_by(3, _ => add_program(ann, [turn]))
+    for program in programs {
+      _ = (program.set_skaters(scott.id, tess.id), program.approve())
+    }
+
+    id = programs[1].comment(tess.client, "follow", 1).int_at("id")
+    for client in [ann, tess.client] {
+      for at in [0, 2] {
+        expect client.delete("{programs[at].path}/feedback/{id}").status() == 404
+      }
+    }
+
+    expect column(ann.get("{programs[1].path}/feedback"), "items", "text") == "Bend, says tess"
+  })
+}
+
+test "feedback has from 1 to 2,000 characters" {
+  with_server(() => {
+    ann = add_coach("ann")
+    program = add_program(ann, [add_phrase(ann, "L>R:1")])
+    for (size, status) in [(0, 400), (2000, 201), (2001, 400)] {
+      body = json.object().put("partner", "lead").put("step_id", 1).put("text", "é".repeat(size))
+      expect ann.post("{program.path}/feedback", body.finish()).status() == status
+    }
+  })
+}
+
+test "feedback that races its step's removal is set aside or refused, and never lands on another" {
+  with_server(() => {
+    ann = add_coach("ann")
+    program = add_program(ann, [add_phrase(ann, "L>R:1")])
+    requests = [
+      ("feedback", `{"partner":"follow","step_id":1,"text":"Bend"}`),
+      ("splices", program.splice_json(0, 1, [add_phrase(ann, "L>R:1")])),
+    ]
+
+    statuses = simulate(
+      only: [],
+      () => tasks.map(
+        requests,
+        ((route, body)) => ann.post("{program.path}/{route}", body).status(),
+      ),
+    )
+    expect statuses[0] is 201 | 409 and statuses[1] == 200
+    expect column(ann.get("{program.path}/feedback"), "items", "state")
+      == if statuses[0] == 201 { "set_aside" } else { "" }
   })
 }

@@ -33,6 +33,7 @@ test "a program's skaters are two of its coach's own" {
     program = add_program(ann, [])
     expect program.set_skaters(tess.id, tess.id).text_at("code") == "same_skater"
     expect program.set_skaters(tess.id, stranger.id).status() == 404
+    expect program.set_skaters(stranger.id, tess.id).status() == 404
     expect ann.get(program.path).json_at("lead_id") == "null"
   })
 }
