@@ -37,3 +37,18 @@ test "a program's skaters are two of its coach's own" {
     expect ann.get(program.path).json_at("lead_id") == "null"
   })
 }
+
+// The access test can't try this, since an approval only works once.
+test "a skater can't approve a draft" {
+  with_server(() => {
+    ann = add_coach("ann")
+    (scott, tess) = (add_skater(ann, "scott"), add_skater(ann, "tess"))
+    program = add_program(ann, [add_phrase(ann, "L>R:1")])
+    _ = program.set_skaters(scott.id, tess.id)
+    for skater in [scott, tess] {
+      expect skater.client.post("{program.path}/versions", `{"revision":2}`).status() == 403
+    }
+
+    expect ann.post("{program.path}/versions", `{"revision":2}`).int_at("number") == 1
+  })
+}
