@@ -140,3 +140,15 @@ test "feedback that races its step's removal is set aside or refused, and never 
       == if statuses[0] == 201 { "set_aside" } else { "" }
   })
 }
+
+test "feedback comes a page at a time, and none is missed" {
+  with_server(() => {
+    ann = add_coach("ann")
+    program = add_program(ann, [add_phrase(ann, "L>R:1 R>L:1 L>R:1")])
+    for step in [3, 1, 2] { _ = program.comment(ann, "follow", step) }
+    list = "{program.path}/feedback?limit=2"
+    first = ann.get(list)
+    expect column(first, "items", "step.id") == "3 1"
+    expect column(ann.get("{list}&after={first.text_at("next")}"), "items", "step.id") == "2"
+  })
+}

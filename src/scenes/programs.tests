@@ -225,3 +225,22 @@ test "each request about a draft is refused if it names another revision" {
     expect program.draft().body == before.body
   })
 }
+
+test "every break is shown, by each partner's own ends, until an edit of the link mends them all" {
+  with_server(() => {
+    ann = add_coach("ann")
+    turn = add_duet(ann, "L>R:1", "l>r:1")
+    link = add_link(ann, "R>L:1")
+    program = add_program(ann, [turn, link, turn])
+    broken = program.draft()
+    expect column(broken, "breaks", "at") == "1 2"
+    for at in 0..2 {
+      expect broken.json_at("breaks.{at}.disagree") == `{"lead":[],"follow":["direction"]}`
+    }
+
+    _ = ann.put("/phrases/{link}", phrase_json(`"revision":1`, "R>L:1", "r>l:1"))
+    expect program.draft().int_at("breaks.size") == 0
+    expect ann.get("/phrases").json_at("items.1")
+      == "\{\"id\":{link},\"revision\":2,\"name\":\"link\",\"is_link\":true}"
+  })
+}

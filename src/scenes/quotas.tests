@@ -1,4 +1,5 @@
-// Plain statements fill each quota to one short of its limit. test/largest.py fills the other two.
+// Each limit is tried at its edge, apart from those on phrases and programs, which are in
+// test/largest.py. Plain statements add most of the rows.
 import keys
 import sql
 import server/db
@@ -80,5 +81,16 @@ test "a draft may have 200 sections, and 1,000 steps for each partner" {
 
     long = if is_lead { add_duet(ann, many, "L>L:1") } else { add_duet(ann, "L>L:1", many) }
     expect add_program(ann, List.filled(40, long)).splice(0, 0, [one]).text_at("code") == "too_long"
+  })
+}
+
+test "a name may have 100 characters, and a program 200 accents" {
+  with_server(() => {
+    ann = add_coach("ann")
+    program = add_program(ann, [add_phrase(ann, "L>L:1")])
+    expect ann.post("/programs", named("é".repeat(100))).status() == 201
+    expect ann.post("/programs", named("é".repeat(101))).status() == 400
+    expect program.set_accents(List.filled(200, (1, 1))).status() == 200
+    expect program.set_accents(List.filled(201, (1, 1))).status() == 400
   })
 }

@@ -11,7 +11,9 @@ test "a skater sees the versions of a program for as long as they skate it, and 
     (tess, scott) = (add_skater(ann, "tess"), add_skater(ann, "scott"))
     program = add_program(ann, [add_phrase(ann, "L>R:1")])
     _ = program.approve()
-    expect program.set_skaters(scott.id, tess.id).int_at("latest_version") == 1
+    cast = program.set_skaters(scott.id, tess.id)
+    expect cast.int_at("latest_version") == 1
+    expect cast.int_at("lead_id") == scott.id and cast.int_at("follow_id") == tess.id
     for skater in [tess.client, scott.client] {
       expect skater.get("/programs").int_at("items.size") == 1
       expect skater.get("{program.path}/versions/1").status() == 200
