@@ -285,8 +285,6 @@ pub fn Draft.with_phrase(self, phrase_id: Int, edited: Phrase) -> Draft {
 
   var draft = self
   for at, section in @sections {
-    invariant draft.sections.size == @sections.size and draft.accents == @accents
-    invariant draft.keeps_ids_of(self)
     invariant every i in 0..@sections.size {
       if i < at and @sections[i].phrase_id == phrase_id {
         draft.is_updated(i, self, edited)

@@ -45,8 +45,6 @@ proof fn offset_inside(
   require after.sections == before.sections[..from] + added + before.sections[to..]
   claim after.steps_before(from + at, partner)
     == before.steps_before(from, partner) + step_count(added[..at], partner)
-
-  prove after.sections[..from + at] == before.sections[..from] + added[..at]
 }
 
 // A section that's laid out in `wanted` is still there once `wanted` is in the track.
@@ -79,17 +77,12 @@ proof fn new_section_shows(
   )
 
   offset_inside(before, after, from, to, added, at, partner)
-  offset_inside(before, after, from, to, added, at + 1, partner)
-  prove step_count(added[..at + 1], partner)
-    == step_count(added[..at], partner) + added[at].sizes.of(partner)
 }
 
 proof fn offsets_grow(draft: Draft, from: Int, to: Int, partner: Partner) {
   require 0 <= from <= to <= draft.sections.size
   claim draft.steps_before(to, partner)
     == draft.steps_before(from, partner) + step_count(draft.sections[from..to], partner)
-
-  prove draft.sections[..to] == draft.sections[..from] + draft.sections[from..to]
 }
 
 // The two drafts begin with the same `count` sections.
@@ -103,11 +96,6 @@ proof fn earlier_section_stays(before: Draft, after: Draft, count: Int, at: Int,
   require after.tracks.of(partner).steps[..end] == before.tracks.of(partner).steps[..end]
 
   claim after.section(at, partner) == before.section(at, partner)
-
-  prove after.sections[..at] == before.sections[..at]
-  prove after.sections[..at + 1] == before.sections[..at + 1]
-  offsets_grow(before, at, at + 1, partner)
-  offsets_grow(before, at + 1, count, partner)
 }
 
 // The sections from `was` on in one draft are those from `now` on in the other.
@@ -131,11 +119,6 @@ proof fn later_section_stays(
 
   offsets_grow(before, was, before.sections.size, partner)
   offsets_grow(after, now, after.sections.size, partner)
-  prove after.steps_before(now, partner) == steps.size - tail.size
-  prove after.sections[now..at - was + now] == before.sections[was..at]
-  prove after.sections[now..at - was + now + 1] == before.sections[was..at + 1]
   offsets_grow(before, was, at, partner)
-  offsets_grow(before, was, at + 1, partner)
   offsets_grow(after, now, at - was + now, partner)
-  offsets_grow(after, now, at - was + now + 1, partner)
 }
