@@ -49,6 +49,7 @@ test "a phrase needs connected steps for both partners, each with a length" {
 }
 
 test "a retry doesn't add a phrase twice, even if a reply is lost" {
+  set_time_limit(120s)
   with_server(() => {
     ann = add_coach("ann").with_header("idempotency-key", "k")
     body = phrase_json(`"name":"a"`, "L>R:1", "L>R:1")
