@@ -52,6 +52,33 @@ test "feedback stays with one use of a phrase, and passes to an edited copy that
   })
 }
 
+test "feedback and accents follow a phrase that changes places with its copy" {
+  with_server(() => {
+    ann = add_coach("ann")
+    turn = add_phrase(ann, "L>R:1")
+    copied = ann.post("/phrases/{turn}/copies", `{"name":"back","is_mirrored":true}`).int_at("id")
+    program = add_program(ann, [turn, copied])
+    _ = (program.comment(ann, "lead", 1), program.set_accents([(1, 1)]))
+
+    expect column(program.splice(0, 2, [copied, turn]), "accents", "state") == "step_moved"
+    listed = ann.get("{program.path}/feedback")
+    expect column(listed, "items", "state") == "attached"
+    expect column(listed, "items", "step.beat") == "2.00"
+  })
+}
+
+test "feedback stays with a section when its mirror image is put in front of it" {
+  with_server(() => {
+    ann = add_coach("ann")
+    turn = add_phrase(ann, "L>R:1")
+    program = add_program(ann, [add_phrase(ann, "R>L:1"), turn])
+    _ = (program.comment(ann, "follow", 2), program.splice(0, 2, [-turn, turn]))
+    listed = ann.get("{program.path}/feedback")
+    expect column(listed, "items", "state") == "attached"
+    expect column(listed, "items", "step.beat") == "2.00"
+  })
+}
+
 test "a skater sees feedback against the approved steps" {
   with_server(() => {
     ann = add_coach("ann")
