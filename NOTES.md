@@ -29,9 +29,11 @@
 - A step's beats are above 0 and at most 64, with up to two decimal places.
 - Mirroring swaps left and right in the foot, the direction and the hold. It leaves names alone, so
   a step is best named without a side.
-- If a passage and its replacement both repeat a step, the repeats are paired in order, and any
-  extra ones are new. If only some would stay, the splice is refused, since feedback could go to the
-  wrong one.
+- A phrase keeps its own steps through a splice, even beside a copy that has them too. A step only
+  passes from a phrase that's now used less to a copy that's now used more. It isn't mirrored if its
+  section is still there unchanged, unless the passage has that phrase both ways round.
+- Otherwise, repeats of a step are paired in order, and any extra ones are new. If that leaves one
+  over, as when only some would stay, the splice is refused, since feedback could go to the wrong one.
 - Removing a step is final. If its phrase is spliced in again later, the feedback stays set aside and
   its accents stay lost. To move a section, replace a passage that covers its old and new places.
 - A link is a single phrase marked `is_link`, as written or mirrored. Those that leave the partners'

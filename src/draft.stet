@@ -1,9 +1,10 @@
 // A program as its coach is working on it. Its steps needn't connect yet.
 import json { Json }
 import ./accents { Accents }
-import ./pair { Pair, Partner }
+import ./pair { Pair, Partner, each_partner }
+import ./pairing { Home }
 import ./phrase { Phrase, PhraseStep, PhraseStepId }
-import ./track { Step, Track }
+import ./track { Homes, Step, Track }
 
 part proofs/draft
 
@@ -139,6 +140,14 @@ fn lay_out(uses: [Use]) -> Layout {
   Layout { sections, lead, follow }
 }
 
+// Returns the home of each of that partner's steps in these sections.
+fn homes_in(sections: [Section], partner: Partner) -> List<Home> {
+  sections.flat_map(section => List.filled(section.sizes.of(partner), Home {
+    phrase_id: section.phrase_id,
+    is_mirrored: section.is_mirrored,
+  }))
+}
+
 spec fn repeats_a_step(steps: [Step]) -> Bool {
   any i in 0..steps.size {
     any j in 0..i { steps[i].source == steps[j].source }
@@ -205,11 +214,21 @@ pub fn Draft.spliced(self, from: Size, to: Size, uses: [Use]) -> Draft {
 
   Layout { sections: new_sections, lead, follow } = lay_out(uses)
   spec added = new_sections
+  homes = each_partner(who => Homes {
+    before: homes_in(@sections[from..to], who),
+    after: homes_in(new_sections, who),
+  })
+
   spliced = Draft {
     sections: @sections[..from] + new_sections + @sections[to..],
     tracks: Pair {
-      lead: @tracks.lead.replaced(@start_of(from, :lead), @start_of(to, :lead), lead),
-      follow: @tracks.follow.replaced(@start_of(from, :follow), @start_of(to, :follow), follow),
+      lead: @tracks.lead.replaced(@start_of(from, :lead), @start_of(to, :lead), lead, homes.lead),
+      follow: @tracks.follow.replaced(
+        @start_of(from, :follow),
+        @start_of(to, :follow),
+        follow,
+        homes.follow,
+      ),
     },
     accents: copy @accents,
   }

@@ -104,3 +104,9 @@ test "a splice that's accepted never gives a copy the feedback of a phrase that 
     }
   }
 }
+
+test "it doesn't guess whether a phrase stayed, if its copies are replaced by it and it by a copy" {
+  [own, copied] = [Choice.original, :plain_copy].map(choice => Pick { choice, is_mirrored: false })
+    else panic("there are two")
+  expect destinations([copied, copied, own], [own, own, copied]) fails _
+}

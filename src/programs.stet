@@ -68,7 +68,7 @@ fn spliced(edit tx: Tx, coach: Coach, draft: Draft, wanted: Splice) -> Draft {
 
   draft.spliced(wanted.at, wanted.at + wanted.remove, uses) catch _ {
     fail error.conflict(
-      "The passage repeats a step, and only some of the repeats would stay. Remove the others first.",
+      "The passage repeats a step, and it's unclear which repeats would stay. Change a shorter one.",
       code: "ambiguous_passage",
     )
   }

@@ -4,6 +4,7 @@
 // stands for the same step of a phrase, and is never given out again once that step is removed.
 import json { Json }
 import ./moves { Move }
+import ./pairing { Home, Place }
 import ./phrase { PhraseStep, PhraseStepId }
 
 // A phrase that's used twice has two steps here for each of its own, with the same `source`.
@@ -30,14 +31,14 @@ pub spec fn Track.keeps_ids_of(self, earlier: Track) -> Bool {
   }
 }
 
-// A step is skated several times in a passage and fewer times in its replacement, so there's no
-// telling which of them were meant to stay.
-pub data Ambiguous {}
+// The home of each step in a passage, and of each in its replacement.
+pub data Homes { before: List<Home>, after: List<Home> }
 
 // Returns this track with `wanted` in place of the steps in `from..to`. Those that `wanted` has too
-// keep their ids, even if they've been mirrored, edited or reordered. Repeats are paired in order.
-pub fn Track.replaced(self, from: Size, to: Size, wanted: [PhraseStep]) -> Track {
+// keep their ids, even if they've been mirrored, edited or reordered.
+pub fn Track.replaced(self, from: Size, to: Size, wanted: [PhraseStep], homes: Homes) -> Track {
   require from <= to <= @steps.size
+  require homes.before.size == to - from and homes.after.size == wanted.size
 
   // The passage is what was asked for, and the rest is as it was.
   claim if succeeds {
@@ -70,49 +71,37 @@ pub fn Track.replaced(self, from: Size, to: Size, wanted: [PhraseStep]) -> Track
     }
   }
 
-  var spare = copy @steps[from..to], passage = List<Step>(), next_id = @next_id
+  removed = @steps[from..to]
+  origins = pairing.pair_up(
+    List.filled_by(removed.size, at => Place {
+      source: removed[at].source,
+      home: homes.before[at],
+    }),
+    List.filled_by(wanted.size, at => Place { source: wanted[at].id, home: homes.after[at] }),
+  )
+
+  var passage = List<Step>(), next_id = @next_id
   for done, step in wanted {
     invariant next_id >= @next_id and passage.size == done
     invariant every at in 0..done {
       passage[at].move == wanted[at].move and passage[at].source == wanted[at].id
     }
 
-    invariant every was in spare { @steps[from..to].has(was) }
-    invariant every was in @steps[from..to] {
-      spare.has(was) or passage.any(now => now.id == was.id)
-    }
-
-    invariant every now in passage {
-      @next_id <= now.id < next_id
-        or @steps[from..to].any(was => was.id == now.id and was.source == now.source)
-    }
-
-    invariant every i in 0..spare.size {
-      every j in 0..i { spare[i].id != spare[j].id }
+    invariant every at in 0..done {
+      match origins[at] {
+        some(was) => passage[at].id == removed[was].id
+        none => @next_id <= passage[at].id < next_id
+      }
     }
 
     invariant every i in 0..passage.size {
       every j in 0..i { passage[i].id != passage[j].id }
     }
 
-    invariant every now in passage {
-      every was in spare { now.id != was.id }
-    }
-
-    invariant every now in passage {
-      now.id < @next_id or every was in spare { was.source != now.source }
-    }
-
     var id = next_id
-    if spare.find_where(was => was.source == step.id) is some(at) {
-      id = spare.remove(at).id
-    } else {
-      next_id += 1
-    }
-
+    if origins[done] is some(was) { id = removed[was].id } else { next_id += 1 }
     passage.push(Step { id, source: step.id, move: step.move })
   }
 
-  if spare.any(was => wanted.any(step => step.id == was.source)) { fail Ambiguous {} }
   Track { steps: @steps[..from] + passage + @steps[to..], next_id }
 }

@@ -5,8 +5,15 @@ fn steps(letters: Str) -> List<PhraseStep> {
   letters.bytes.flat_map(letter => part(Int(letter), "L>L:1"))
 }
 
+// All the steps are in one phrase. draft.tests has passages with several.
+fn Track.with_letters(self, from: Size, to: Size, letters: Str) -> Track {
+  home = Home { phrase_id: 1, is_mirrored: false }
+  homes = Homes { before: List.filled(to - from, home), after: List.filled(letters.size, home) }
+  @replaced(from, to, steps(letters), homes)
+}
+
 fn ids_after(before: Str, from: Size, to: Size, wanted: Str) -> List<Int> {
-  Track().replaced(0, 0, steps(before)).replaced(from, to, steps(wanted)).steps.map(step => step.id)
+  Track().with_letters(0, 0, before).with_letters(from, to, wanted).steps.map(step => step.id)
 }
 
 test "a step that's still in the passage keeps its id" {
@@ -22,10 +29,10 @@ test "a repeat of a step is a step of its own" {
 }
 
 test "it doesn't guess which of two repeats was removed" {
-  expect ids_after("aba", 0, 3, "ba") fails Ambiguous {}
+  expect ids_after("aba", 0, 3, "ba") fails pairing.Ambiguous {}
 }
 
 test "a removed step's id isn't used again" {
-  emptied = Track().replaced(0, 0, steps("a")).replaced(0, 1, [])
-  expect emptied.replaced(0, 0, steps("a")).steps[0].id == 2
+  emptied = Track().with_letters(0, 0, "a").with_letters(0, 1, "")
+  expect emptied.with_letters(0, 0, "a").steps[0].id == 2
 }
