@@ -1,22 +1,13 @@
 // Each limit is tried at its edge, apart from those on phrases and programs, which are in
 // test/largest.py. Plain statements add most of the rows.
 import keys
-import sql
-import server/db
 import server/scenarios
-import server/test_db
 import ./clients {
-  add_coach, add_duet, add_phrase, add_program, add_skater, fake_keys, named, with_server,
+  add_coach, add_duet, add_phrase, add_program, add_skater, fake_keys, named, send, with_server,
 }
 
 with scenarios
 with Keys, keys.KeyChecks = fake_keys()
-
-fn send(statement: sql.Statement) {
-  with db.Pool = db.new_pool(), db.Db = test_db.of_scene() {
-    _ = db.transaction(tx => tx.execute(statement))
-  }
-}
 
 test "a coach may have 1,000 skaters, whatever other coaches have" {
   with_server(() => {

@@ -1,0 +1,132 @@
+// What a write has checked is still true when it commits. The second request is sent at each point
+// during the first, on a database that's slow enough to tell those apart.
+import keys
+import tasks
+import server/scenarios { Reply, set_peer, wait }
+import server/test_db
+import ./clients {
+  add_coach, add_phrase, add_program, add_skater, admin, column, fake_keys, named, send,
+  with_server,
+}
+
+with scenarios
+with Keys, keys.KeyChecks = fake_keys()
+
+// A negative `head_start` sends the second request first.
+fn overlap(head_start: Int, first: fn() -> Reply, second: fn() -> Reply) -> List<Int> {
+  set_peer("sql", :slow(100ms))
+
+  // Give each core its connections now, since opening one takes longer than a request.
+  _ = tasks.map_index(8, _ => admin().get("/programs/1").status())
+  replies = tasks.map_index(2, at => {
+    wait(100ms * max(0, if at == 0 { -head_start } else { head_start }))
+    if at == 0 { first() } else { second() }
+  })
+
+  set_peer("sql", :ok)
+  replies.map(reply => reply.status())
+}
+
+test "a phrase that's deleted as it's spliced in is either kept or not used" {
+  head_start = each(-4..=4)
+  with_server(() => {
+    ann = add_coach("ann")
+    (turn, program) = (add_phrase(ann, "L>R:1"), add_program(ann, []))
+    body = program.splice_json(0, 0, [turn])
+    statuses = overlap(
+      head_start,
+      () => ann.post("{program.path}/splices", body),
+      () => ann.delete("/phrases/{turn}"),
+    )
+    expect statuses == [200, 409] or statuses == [404, 204]
+  })
+}
+
+test "a phrase that's mirrored at any point in a splice isn't left stale in the draft" {
+  head_start = each(-4..=4)
+  with_server(() => {
+    ann = add_coach("ann")
+    (turn, program) = (add_phrase(ann, "L>R:1"), add_program(ann, []))
+    body = program.splice_json(0, 0, [turn])
+    statuses = overlap(
+      head_start,
+      () => ann.post("{program.path}/splices", body),
+      () => ann.post("/phrases/{turn}/mirror", `{"revision":1}`),
+    )
+    expect statuses == [200, 200]
+    expect column(program.draft(), "steps.lead", "move.start.foot") == "right"
+  })
+}
+
+test "feedback from a skater who's just losing the program is saved or gets 404" {
+  (head_start, is_deleted) = (each(-4..=4), each(false, true))
+  with_server(() => {
+    ann = add_coach("ann")
+    (tess, program) = (add_skater(ann, "tess"), add_program(ann, [add_phrase(ann, "L>R:1")]))
+    _ = (program.set_skaters(add_skater(ann, "scott").id, tess.id), program.approve())
+    statuses = overlap(
+      head_start,
+      () => program.comment(tess.client, "follow", 1),
+      () => {
+        if is_deleted { ann.delete(program.path) } else { ann.put("{program.path}/skaters", "\{}") }
+      },
+    )
+
+    expect statuses[0] is 201 | 404 and statuses[1] == if is_deleted { 204 } else { 200 }
+    expect test_db.rows("select id from feedback").size
+      == Int(statuses[0] == 201 and not is_deleted)
+  })
+}
+
+test "a skater can mark a version as learned just as the partners change parts" {
+  head_start = each(-4..=4)
+  with_server(() => {
+    ann = add_coach("ann")
+    (scott, tess) = (add_skater(ann, "scott"), add_skater(ann, "tess"))
+    program = add_program(ann, [add_phrase(ann, "L>R:1")])
+    _ = (program.set_skaters(scott.id, tess.id), program.approve())
+    statuses = overlap(
+      head_start,
+      () => tess.client.put("{program.path}/learned", `{"version":1}`),
+      () => program.set_skaters(tess.id, scott.id),
+    )
+    expect statuses == [204, 200]
+    expect ann.get("{program.path}/changes").int_at("follow.relearn.size") == 1
+  })
+}
+
+test "of two requests for the last place under a limit, one is refused" {
+  is_feedback = each(false, true)
+  with_server(() => {
+    ann = add_coach("ann")
+    (tess, program) = (add_skater(ann, "tess"), add_program(ann, [add_phrase(ann, "L>R:1")]))
+    _ = (program.set_skaters(add_skater(ann, "scott").id, tess.id), program.approve())
+    _ = program.comment(tess.client, "follow", 1)
+    send("""
+      insert into account (name, role, coach_id)
+      select name, role, coach_id from account, generate_series(1, 997) where name = 'tess'
+      """)
+
+    send("""
+      insert into feedback (program_id, author_id, partner, step_id, written_for, text)
+      select program_id, author_id, partner, step_id, written_for, text
+      from feedback, generate_series(1, 998)
+      """)
+
+    statuses = if is_feedback {
+      overlap(
+        0,
+        () => program.comment(tess.client, "lead", 1),
+        () => program.comment(tess.client, "lead", 1),
+      )
+    } else {
+      overlap(
+        0,
+        () => ann.post("/skaters", named("meryl")),
+        () => ann.post("/skaters", named("gabi")),
+      )
+    }
+
+    expect statuses.sorted() == [201, 409]
+  })
+}
