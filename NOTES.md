@@ -46,6 +46,8 @@
 - A coach writes and reads feedback against the draft, and a skater against the latest version.
   Feedback on a newer step is hidden from skaters until the next approval.
 - Both skaters see all of a program's feedback, and each other's changes.
+- A coach's changes are made one at a time. An edit of a phrase that's in many long drafts takes
+  seconds, and their other changes wait for it, as may their skaters'. Other coaches' don't.
 - Accounts aren't deleted. To shut someone out, replace their token.
 - A coach may have 1,000 skaters, 1,000 phrases and 100 programs. A phrase may have 32 steps for each
   partner. A program may have 200 sections, 1,000 steps for each partner, 200 accents, 1,000

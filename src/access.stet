@@ -6,6 +6,7 @@ import json { Json }
 import keys
 import sql { Row }
 import server/auth
+import server/db { Tx }
 import server/http { SignedIn, Staff }
 import server/row_ids
 import server/tables
@@ -46,13 +47,15 @@ pub fn account_id(caller: SignedIn<Text>) -> Int {
 
 pub fn is_coach(caller: SignedIn<Text>) -> Bool { caller.role == Int(Role.coach) }
 
-// A caller who is a coach. The admin isn't one.
+// A caller who is a coach. The admin isn't one. A coach's writes take turns, so what one has
+// checked about their skaters, phrases and drafts is still true when it commits.
 pub check Coach { pub readonly id: Int, owner: auth.Owner }
 
 pub Coach is verbs.Caller<Text> {
   checks = ["coach"]
-  fn admit(take by: SignedIn<Text>, _given: (), edit _tx: verbs.NoDatabase) -> Coach {
+  fn admit(take by: SignedIn<Text>, _given: (), edit tx: Tx) -> Coach {
     if not is_coach(by) { fail error.forbidden("Only a coach can do this.") }
+    tx.lock(by.owner())
     Coach { id: account_id(by), owner: by.owner() }
   }
 }
@@ -128,6 +131,12 @@ fn visible(caller: SignedIn<Text>) -> sql.Writable<Programs, sql.Everyone> {
 // Those that the caller coaches or skates.
 pub fn visible_programs(caller: SignedIn<Text>) -> sql.Rows<Programs> {
   visible(caller).read_only()
+}
+
+// A write that a skater may make has no `Coach`, so it begins with this. Nobody else can then
+// change the program or add feedback to it until that commits.
+pub fn lock_program(caller: SignedIn<Text>, edit tx: Tx, id: Int) {
+  _ = error.found(tx.one<Int>("select id from {visible(caller)} where id = {id} for no key update"))
 }
 
 // This is all of a program's own row that a skater may write.

@@ -83,6 +83,7 @@ type Words = Text where 1 <= it.char_count() <= 2000
 data NewComment is Json { partner: Partner, step_id: Int, text: Words }
 
 fn add(caller: SignedIn<Text>, edit tx: Tx, id: Int, new: NewComment) -> Created<CommentView> {
+  access.lock_program(caller, edit tx, id)
   steps = timing.both_timed(versions.tracks_shown_to(caller, edit tx, id))
   step = timing.find_step(steps.of(new.partner), new.step_id)
     else fail error.conflict("That partner has no such step.", code: "no_such_step")

@@ -109,6 +109,7 @@ fn show_changes(caller: SignedIn<Text>, edit tx: Tx, id: Int, asked: Baseline) -
 data Learned is Json { version: Int }
 
 fn mark_learned(caller: SignedIn<Text>, edit tx: Tx, id: Int, learned: Learned) {
+  access.lock_program(caller, edit tx, id)
   progress = find_progress(caller, edit tx, id)
   me = access.account_id(caller)
   if progress.lead_id != me and progress.follow_id != me {

@@ -21,7 +21,8 @@ import ./versions
 import ./drafts
 
 // Only these functions write to the database. So a new route that changes a draft has to go through
-// `drafts.save`, and prove what that requires.
+// `drafts.save`, and prove what that requires. One that checks a row before it writes needs a lock,
+// from a `Coach` or `access.lock_program`.
 claim never uses Db.write except [
   accounts.add_coach,
   accounts.add_skater,
@@ -73,9 +74,9 @@ fn main() {
   // Check the settings first, since a migration can't be undone.
   http_config.validate(host)
 
-  // Transactions behave as if they ran one at a time, across all copies of the server. So what a
-  // handler has checked is still true when it commits.
-  var opened = db.open_from_settings(db.all_serializable())
+  // Writes take turns by the locks in access.stet, across all copies of the server. Serializable
+  // transactions would be run again when they conflict, and a long edit could lose every time.
+  var opened = db.open_from_settings(db.all_read_committed())
   opened.migrate<database.Migrations>()
 
   // Up to four cores serve requests. They share what's created above, and the database's
