@@ -54,8 +54,11 @@ pub spec fn tells(relearn: [Lesson], dropped: [Timed], learned: [Timed], now: [T
     skates(now, was) or dropped.has(was) or relearn.any(each => each.step.id == was.id)
   }
 
-  // They're never told to drop a step that they still need.
-  keeps_the_rest = every was in dropped { learned.has(was) and not skates(now, was) }
+  // They're never told to drop a step that they still need, even if it has moved or changed.
+  keeps_the_rest = every was in dropped {
+    learned.has(was) and not skates(now, was) and not relearn.any(each => each.step.id == was.id)
+  }
+
   misses_none and adds_none and hides_none and keeps_the_rest
 }
 

@@ -126,6 +126,11 @@ pub fn offers(seam: Seam, totals: Pair<Beats>, links: [Link]) -> List<read Link>
   claim every offer in result { links.has(offer) and joins(offer, seam) }
   claim result.size == min(links.count(link => joins(link, seam)), max_offers)
 
+  // None is offered twice in place of another.
+  claim every link in links {
+    result.count(each => each == link) <= links.count(each => each == link)
+  }
+
   // The best come first, and none that's left out is better than one that's offered.
   claim every at in 1..result.size { is_no_worse(result[at - 1], result[at], totals) }
   claim every link in links {
@@ -135,7 +140,11 @@ pub fn offers(seam: Seam, totals: Pair<Beats>, links: [Link]) -> List<read Link>
   }
 
   var fitting = List<read Link>()
-  for link in links {
+  for done, link in links {
+    invariant every one in links {
+      fitting.count(each => each == one) <= links[..done].count(each => each == one)
+    }
+
     if link.fits(seam) { fitting.push(link) }
   }
 
