@@ -3,12 +3,22 @@
 ## Open questions about the spec
 - **When do skaters see a change?** Here, once the coach approves it. Until then they keep the last
   approved version, even if a phrase in it has been edited.
-- **May skaters get a glimpse of the draft?** They get two. A program's `status` is its draft's. And
-  if the coach writes feedback on an approved step that the draft has since changed, skaters see it
-  at once, with the new move as its `written_for`.
+- **May skaters get a glimpse of the draft?** They get three. A program's `status` is its draft's.
+  If the coach writes feedback on an approved step that the draft has since changed, skaters see it
+  at once, with the new move as its `written_for`. And feedback on a step that was tried and removed
+  again shows that step after the next approval. The alternative is to hold back feedback until the
+  move that it was written for has been approved.
+- **Should a splice say which section each phrase was?** It only lists phrases, so two uses of the
+  same one are taken to stay in order, whichever way round they are. If the coach moves one past the
+  other, their feedback and accents change places without warning. An optional `from` on each
+  inserted phrase would settle it.
+- **Should a coach's storage or rate be limited?** Only the counts below are. With a long draft and
+  long names, each write that has a new `Idempotency-Key` keeps about 0.75 MB for a day, even if it
+  changes nothing, and each version keeps 0.5 MB. So a coach could fill the database's disk.
 - **Must the partners be in the same hold at the same time?** The spec gives each partner a hold,
   and asks only that each one's steps connect. So approval doesn't compare one partner's hold with
-  the other's, and their beats have to agree only in total.
+  the other's, and their beats have to agree only in total. A lead in a waltz hold whose partner is
+  `apart` can be approved.
 - **Can a passage begin inside a phrase?** Here it's a run of whole phrases. To change part of one
   in a single program, the coach copies it, edits the copy and splices that in. The steps that the
   copy keeps are still the same steps.
@@ -37,7 +47,8 @@
 - Removing a step is final. If its phrase is spliced in again later, the feedback stays set aside and
   its accents stay lost. To move a section, replace a passage that covers its old and new places.
 - A link is a single phrase marked `is_link`, as written or mirrored. Those that leave the partners'
-  total beats closest are offered first, and then the shortest.
+  total beats closest are offered first, and then the shortest. They're offered even if the draft is
+  too long to take one.
 - A draft is `unfinished` if it can't be approved, `ready` if it can, and `approved` until it next
   changes. A change to its accents counts.
 - An accent is meant for the start of a step. A lost accent doesn't stop an approval.
