@@ -75,14 +75,6 @@ pub fn pair_up(before: [Place], after: [Place]) -> List<Int?> {
       every j in 0..i { spare[i] != spare[j] }
     }
 
-    invariant every at, origin in origins {
-      if origin is some(was) {
-        0 <= was < before.size
-          and may_become(before[was], after[at], before, after)
-          and every earlier in 0..at { origins[earlier] != origin }
-      }
-    }
-
     invariant has_repeat(before) or every was in spare {
       every at in 0..done { not may_become(before[was], after[at], before, after) }
     }

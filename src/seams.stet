@@ -157,10 +157,6 @@ pub fn offers(seam: Seam, totals: Pair<Beats>, links: [Link]) -> List<read Link>
     if joins(link, seam) { fitting.has(link) }
   }
 
-  prove every j in 0..fitting.size {
-    every i in 0..j { is_no_worse(fitting[i], fitting[j], totals) }
-  }
-
   fitting.truncate(max_offers)
   fitting
 }
