@@ -1,27 +1,10 @@
 # Notes
 
 ## Open questions about the spec
-- **When do skaters see a change?** Here, once the coach approves it. Until then they keep the last
-  approved version, even if a phrase in it has been edited.
-- **May skaters get a glimpse of the draft?** They get three. A program's `status` is its draft's.
-  If the coach writes feedback on an approved step that the draft has since changed, skaters see it
-  at once, with the new move as its `written_for`. And feedback on a step that was tried and removed
-  again shows that step after the next approval. The alternative is to hold back feedback until the
-  move that it was written for has been approved.
 - **Should a splice say which section each phrase was?** It only lists phrases, so two uses of the
   same one are taken to stay in order, whichever way round they are. If the coach moves one past the
   other, their feedback and accents change places without warning. An optional `from` on each
   inserted phrase would settle it.
-- **Should a coach's storage or rate be limited?** Only the counts below are. With a long draft and
-  long names, each write that has a new `Idempotency-Key` keeps about 0.75 MB for a day, even if it
-  changes nothing, and each version keeps 0.5 MB. So a coach could fill the database's disk.
-- **Must the partners be in the same hold at the same time?** The spec gives each partner a hold,
-  and asks only that each one's steps connect. So approval doesn't compare one partner's hold with
-  the other's, and their beats have to agree only in total. A lead in a waltz hold whose partner is
-  `apart` can be approved.
-- **Can a passage begin inside a phrase?** Here it's a run of whole phrases. To change part of one
-  in a single program, the coach copies it, edits the copy and splices that in. The steps that the
-  copy keeps are still the same steps.
 
 ## Rules that must always hold
 1. In an approved program, both partners have the same total beats, and each step begins as the
@@ -33,12 +16,15 @@
 5. A linking move that's offered fits both partners at both ends.
 6. A skater is told of every step that they must relearn, and every accent that has lost its step.
 7. Only its coach changes a phrase or a program, and only the coach and its two skaters see a program.
+8. Every clash of holds is listed, and nothing else is.
 
 ## Other rules
 - A phrase needs a step for each partner, and its own steps must connect. Its partners' beats may differ.
 - A step's beats are above 0 and at most 64, with up to two decimal places.
 - Mirroring swaps left and right in the foot, the direction and the hold. It leaves names alone, so
   a step is best named without a side.
+- A passage is a run of whole phrases. To change part of one in a single program, the coach copies
+  it, edits the copy and splices that in. The steps that the copy keeps are still the same steps.
 - A phrase keeps its own steps through a splice, even beside a copy that has them too. A step only
   passes from a phrase that's now used less to a copy that's now used more. It isn't mirrored if its
   section is still there unchanged, unless the passage has that phrase both ways round.
@@ -52,6 +38,18 @@
 - A draft is `unfinished` if it can't be approved, `ready` if it can, and `approved` until it next
   changes. A change to its accents counts.
 - An accent is meant for the start of a step. A lost accent doesn't stop an approval.
+- Holds are compared once on each beat on which either partner starts a step. A partner who starts
+  one then has its starting hold, and one in the middle of a step that starts and ends in the same
+  hold has that hold. One in the middle of a change of hold, or who has finished, has none. It's a
+  clash when both have a hold and the two differ. If their total beats are the same, their last
+  steps' ending holds are compared too, on the beat that is that total plus 1.
+- A clash of holds doesn't affect a draft's status or stop an approval.
+- Skaters see a change once it's approved. Until then they keep the last approved version, even if a
+  phrase in it has been edited.
+- Skaters get three glimpses of the draft. A program's `status` is its draft's. If the coach writes
+  feedback on an approved step that the draft has since changed, they see it at once, with the new
+  move as its `written_for`. And feedback on a step that was tried and removed again shows that step
+  after the next approval.
 - A step that's unchanged but falls on another beat is to be relearned, as `moved`. A skater who
   hasn't marked a version as learned, or who has taken over a part, has all of it to learn.
 - A coach writes and reads feedback against the draft, and a skater against the latest version.
@@ -60,6 +58,7 @@
 - A coach's changes are made one at a time. An edit of a phrase that's in many long drafts takes
   seconds, and their other changes wait for it, as may their skaters'. Other coaches' don't.
 - Accounts aren't deleted. To shut someone out, replace their token.
+- Coaches are trusted, so the counts below are their only limits. Their rate and storage have none.
 - A coach may have 1,000 skaters, 1,000 phrases and 100 programs. A phrase may have 32 steps for each
   partner. A program may have 200 sections, 1,000 steps for each partner, 200 accents, 1,000
   versions, and 1,000 pieces of feedback from each author. A name may have 100 characters, and
