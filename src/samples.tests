@@ -1,6 +1,7 @@
-// A shorthand for the tests' steps. "L>R:2" goes from the left foot to the right in two beats. A
-// capital letter travels forward and a small one backward. The hold is a waltz hold, unless the
-// letter is followed by k for a kilian hold or q for a reverse one, as in "L>Rk:2".
+// A shorthand for the tests' steps. "L>R:2" goes from the left foot to the right in two beats, and
+// B is both feet. A capital letter travels forward and a small one backward. The hold is a waltz
+// hold, unless the letter is followed by k for a kilian hold, q for a reverse one or h for hand in
+// hand, as in "L>Rk:2".
 import ./draft { Draft, Use }
 import ./moves { Beats, Length, Move, Stance }
 import ./pair { Pair }
@@ -9,11 +10,16 @@ import ./phrase { Part, Phrase, PhraseStep, PhraseStepId }
 pub fn stance(text: Str) -> Stance {
   letter = text[..1]
   Stance {
-    foot: if letter.upper_ascii() == "L" { :left } else { :right },
+    foot: match letter {
+      "L" | "l" => :left
+      "B" | "b" => :both
+      else => :right
+    },
     direction: if letter == letter.upper_ascii() { :forward } else { :backward },
     hold: match text[1..] {
       "k" => :kilian
       "q" => :reverse_kilian
+      "h" => :hand_in_hand
       else => :waltz
     },
   }

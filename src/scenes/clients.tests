@@ -85,11 +85,17 @@ pub fn add_program(coach: TestClient, phrases: [Int]) -> Program {
 
 pub fn Program.draft(self) -> Reply { @coach.get("{@path}/draft") }
 
-data Inserted is json.Json { phrase_id: Int, is_mirrored: Bool }
+data Inserted is json.Json { phrase_id: Int, is_mirrored: Bool, from: Int? }
 
-// A negative id stands for that phrase mirrored.
-pub fn Program.splice_json(self, at: Int, remove: Int, phrases: [Int]) -> Text {
-  insert = phrases.map(id => Inserted { phrase_id: id.abs(), is_mirrored: id < 0 })
+// A negative id stands for that phrase mirrored. `from` has the section that each phrase was, or is
+// empty if none is named.
+pub fn Program.splice_json(self, at: Int, remove: Int, phrases: [Int], from: [Int?] = []) -> Text {
+  insert = List.filled_by(phrases.size, index => Inserted {
+    phrase_id: phrases[index].abs(),
+    is_mirrored: phrases[index] < 0,
+    from: if from.is_empty() { none } else { from[index] },
+  })
+
   revision = @draft().int_at("revision")
   json.object()
     .put("revision", revision)
@@ -99,8 +105,8 @@ pub fn Program.splice_json(self, at: Int, remove: Int, phrases: [Int]) -> Text {
     .finish()
 }
 
-pub fn Program.splice(self, at: Int, remove: Int, phrases: [Int]) -> Reply {
-  @coach.post("{@path}/splices", @splice_json(at, remove, phrases))
+pub fn Program.splice(self, at: Int, remove: Int, phrases: [Int], from: [Int?] = []) -> Reply {
+  @coach.post("{@path}/splices", @splice_json(at, remove, phrases, from))
 }
 
 pub fn Program.approve(self) -> Reply {
