@@ -65,8 +65,9 @@ pub fn Draft.start_of(self, section: Size, partner: Partner) -> Size {
   }
 }
 
-// A phrase as it is in the library, and which way round to skate it.
-pub data Use { phrase_id: Int, is_mirrored: Bool, phrase: Phrase }
+// A phrase as it is in the library, and which way round to skate it. A splice may say which section
+// it was, by that section's number before the splice.
+pub data Use { phrase_id: Int, is_mirrored: Bool, phrase: Phrase, from_section: Int? = none }
 
 // Whether these are the steps of `part`, in order and the right way round.
 spec fn is_skated_as(steps: [Step], part: [PhraseStep], is_mirrored: Bool) -> Bool {
@@ -154,6 +155,8 @@ spec fn repeats_a_step(steps: [Step]) -> Bool {
   }
 }
 
+spec fn has_id(steps: [Step], id: Int) -> Bool { steps.any(step => step.id == id) }
+
 // Returns this draft with `uses` in place of the sections in `from..to`.
 pub fn Draft.spliced(self, from: Size, to: Size, uses: [Use]) -> Draft {
   require from <= to <= @sections.size
@@ -199,6 +202,24 @@ pub fn Draft.spliced(self, from: Size, to: Size, uses: [Use]) -> Draft {
           result.passage(from, from + uses.size, partner).any(step => step.id == was.id)
         } else {
           not result.tracks.of(partner).steps.any(step => step.id == was.id)
+        }
+      }
+    }
+  }
+
+  // If a phrase says which section it was, that section's steps keep their ids there, and those
+  // that the phrase doesn't have are removed. So their feedback never goes anywhere else.
+  claim if succeeds {
+    every partner: Partner {
+      every at, use in uses {
+        if use.from_section is some(named) {
+          every was in @section(named, partner) {
+            if use.phrase.parts.of(partner).any(step => step.id == was.source) {
+              has_id(result.section(from + at, partner), was.id)
+            } else {
+              not has_id(result.tracks.of(partner).steps, was.id)
+            }
+          }
         }
       }
     }

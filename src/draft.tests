@@ -110,3 +110,103 @@ test "it doesn't guess whether a phrase stayed, if its copies are replaced by it
     else panic("there are two")
   expect destinations([copied, copied, own], [own, own, copied]) fails _
 }
+
+// ## Saying which section a phrase was
+
+// An edited copy keeps one of the lead's two steps, and has a new one for the follow.
+fn use_of(pick: Pick, is_edited: Bool) -> Use {
+  use = uses_of([pick])[0]
+  if not is_edited { return use }
+  var phrase = phrase_of(200, "L>R:1 R>R:1", "l>l:2")
+  phrase.parts.lead[0] = use.phrase.parts.lead[0]
+  Use { ..use, phrase_id: use.phrase_id + 10, phrase }
+}
+
+fn steps_in(draft: Draft, at: Size, who: Partner) -> [Step] {
+  draft.tracks.of(who).steps[draft.start_of(at, who)..draft.start_of(at + 1, who)]
+}
+
+// The passage has a section for each `was`. The splice has a phrase for each `now`, in another
+// order, and names the section if `is_named`.
+data Fate { was: (Pick, Bool)?, now: (Pick, Bool)?, is_named: Bool }
+type Fates = List<Fate> where it.size <= 6
+
+// A splice in a draft that has one more section at each end of the passage.
+data Case { before: Draft, passage: List<Use>, added: List<Use> }
+
+fn Case.new(passage: [Use], added: [Use]) -> Case {
+  edge = uses_of([Pick { choice: :original, is_mirrored: false }])
+  Case { before: Draft().spliced(0, 0, edge + passage + edge), passage, added }
+}
+
+fn case_of(fates: [Fate], seed: u64) -> Case {
+  var passage = List<Use>(), added = List<Use>(), rng = random.new(seed)
+  for Fate { was, now, is_named } in fates {
+    if was is some((pick, is_edited)) { passage.push(use_of(pick, is_edited)) }
+    if now is some((pick, is_edited)) {
+      from_section = if is_named and was is not none { some(passage.size) } else { none }
+      added.push(Use { ..use_of(pick, is_edited), from_section })
+    }
+  }
+
+  rng.shuffle(edit added)
+  Case(passage, added)
+}
+
+fn Case.after(self) -> Draft { @before.spliced(1, 1 + @passage.size, @added) }
+
+test "a named section's steps go to its phrase or are removed, and that phrase's others are new" (
+  fates: Fates,
+  seed: u64,
+) {
+  case = case_of(fates, seed)
+  after = case.after() catch _ { return }
+  for at, use in case.added {
+    named = use.from_section else continue
+    for who in Partner.all {
+      (then, now) = (steps_in(case.before, named, who), steps_in(after, 1 + at, who))
+      for step in now {
+        match then.first_where(was => was.source == step.source) {
+          some(was) => expect step.id == was.id
+          none => expect step.id >= case.before.tracks.of(who).next_id
+        }
+      }
+
+      for was in then {
+        expect after.tracks.of(who).has(was.id) == now.any(step => step.source == was.source)
+      }
+    }
+  }
+}
+
+// For each step that an unnamed phrase puts in, its position among the steps of the passage's
+// unnamed sections, or none if it's new. The whole is none if the splice is refused.
+fn Case.unnamed_origins(self, who: Partner) -> List<Int?>? {
+  after = @after() catch _ { return none }
+  var then = List<Step>(), now = List<Step>()
+  for at in 1..=@passage.size {
+    if not @added.any(use => use.from_section == at) { then.extend(steps_in(@before, at, who)) }
+  }
+
+  for at, use in @added {
+    if use.from_section is none { now.extend(steps_in(after, 1 + at, who)) }
+  }
+
+  now.map(step => then.find_where(was => was.id == step.id))
+}
+
+test "the rest of a passage is paired or refused as if the named sections weren't there" (
+  fates: Fates,
+  seed: u64,
+) {
+  case = case_of(fates, seed)
+  var passage = List<Use>()
+  for at, use in case.passage {
+    if not case.added.any(each => each.from_section == 1 + at) { passage.push(use) }
+  }
+
+  rest = Case(passage, case.added.filter(use => use.from_section is none))
+  for who in Partner.all {
+    expect case.unnamed_origins(who) == rest.unnamed_origins(who)
+  }
+}

@@ -47,7 +47,7 @@ fn show_draft(coach: Coach, edit tx: Tx, id: Int) -> DraftView {
 
 // ## Splicing
 
-data Inserted is Json { phrase_id: Int, is_mirrored: Bool = false }
+data Inserted is Json { phrase_id: Int, is_mirrored: Bool = false, from: Int? = none }
 type Insertion = List<Inserted> where it.size <= max_sections
 
 // Removes `remove` sections, starting with the one at `at`, and puts `insert` in their place.
@@ -62,8 +62,9 @@ fn spliced(edit tx: Tx, coach: Coach, draft: Draft, wanted: Splice) -> Draft {
   }
 
   var uses = List<Use>()
-  for Inserted { phrase_id, is_mirrored } in wanted.insert {
-    uses.push(Use { phrase_id, is_mirrored, phrase: library.steps_of(edit tx, coach, phrase_id) })
+  for Inserted { phrase_id, is_mirrored, from } in wanted.insert {
+    phrase = library.steps_of(edit tx, coach, phrase_id)
+    uses.push(Use { phrase_id, is_mirrored, phrase, from_section: from })
   }
 
   draft.spliced(wanted.at, wanted.at + wanted.remove, uses) catch _ {
