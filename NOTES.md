@@ -1,16 +1,15 @@
 # Notes
 
 ## Open questions about the spec
-- **Should a splice say which section each phrase was?** It only lists phrases, so two uses of the
-  same one are taken to stay in order, whichever way round they are. If the coach moves one past the
-  other, their feedback and accents change places without warning. An optional `from` on each
-  inserted phrase would settle it.
+None.
 
 ## Rules that must always hold
 1. In an approved program, both partners have the same total beats, and each step begins as the
    previous one ends.
 2. Mirroring a phrase twice gives back the original.
 3. Feedback stays with its step, and is set aside if that step is removed. It never lands on another.
+   When a splice says which section a phrase was, that section's feedback and accents go there or
+   lose their step. They never go anywhere else, for either partner.
 4. A change reaches what it should and nothing else: a splice only its passage, and an edit every
    draft that uses the phrase, but no approved version.
 5. A linking move that's offered fits both partners at both ends.
@@ -25,6 +24,8 @@
   a step is best named without a side.
 - A passage is a run of whole phrases. To change part of one in a single program, the coach copies
   it, edits the copy and splices that in. The steps that the copy keeps are still the same steps.
+- A section that's named by a `from`, and the phrase that names it, take no part in the next two
+  rules. The rest of the passage is paired as if they weren't there.
 - A phrase keeps its own steps through a splice, even beside a copy that has them too. A step only
   passes from a phrase that's now used less to a copy that's now used more. It isn't mirrored if its
   section is still there unchanged, unless the passage has that phrase both ways round.

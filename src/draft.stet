@@ -141,21 +141,108 @@ fn lay_out(uses: [Use]) -> Layout {
   Layout { sections, lead, follow }
 }
 
-// Returns the home of each of that partner's steps in these sections.
-fn homes_in(sections: [Section], partner: Partner) -> List<Home> {
-  sections.flat_map(section => List.filled(section.sizes.of(partner), Home {
-    phrase_id: section.phrase_id,
-    is_mirrored: section.is_mirrored,
-  }))
+// Returns the home of each of that partner's steps in these sections, given what each is `named`.
+fn homes_in(sections: [Section], named: [Int?], partner: Partner) -> List<Home> {
+  require named.size == sections.size
+  claim are_homes_in(result, sections, named, partner)
+
+  var homes = List<Home>()
+  for at, Section { phrase_id, is_mirrored, sizes } in sections {
+    invariant are_homes_in(homes, sections[..at], named[..at], partner)
+
+    homes.grow_by(sizes.of(partner), Home { phrase_id, is_mirrored, named: named[at] })
+  }
+
+  homes
 }
 
-spec fn repeats_a_step(steps: [Step]) -> Bool {
-  any i in 0..steps.size {
-    any j in 0..i { steps[i].source == steps[j].source }
+// The use at `at` names a section that's outside the passage, or that an earlier one names.
+pub data BadFrom { at: Int }
+
+spec fn names_sections_once(uses: [Use], from: Int, to: Int) -> Bool {
+  every at, use in uses {
+    if use.from_section is some(named) {
+      from <= named < to and every earlier in 0..at { uses[earlier].from_section != named }
+    }
+  }
+}
+
+fn check_named_sections(uses: [Use], from: Size, to: Size) {
+  claim succeeds == names_sections_once(uses, from, to)
+
+  for at, use in uses {
+    named = use.from_section else continue
+    if not from <= named < to or uses[..at].any(earlier => earlier.from_section == named) {
+      fail BadFrom { at }
+    }
   }
 }
 
 spec fn has_id(steps: [Step], id: Int) -> Bool { steps.any(step => step.id == id) }
+
+spec fn Use.has_step(self, was: Step, partner: Partner) -> Bool {
+  @phrase.parts.of(partner).any(step => step.id == was.source)
+}
+
+spec fn is_named(section: Int, uses: [Use]) -> Bool {
+  uses.any(use => use.from_section is some(named) and named == section)
+}
+
+// Whether the steps of `before`'s section `named` keep their ids in the section at `at` if `use`
+// has them, and are otherwise removed. The other steps at `at` are new.
+spec fn Draft.inherits(
+  self,
+  at: Int,
+  before: Draft,
+  named: Int,
+  use: Use,
+  partner: Partner,
+) -> Bool {
+  (then, now) = (before.section(named, partner), @section(at, partner))
+  (every step in now {
+    has_id(then, step.id) or step.id >= before.tracks.of(partner).next_id
+  })
+    and every was in then {
+      if use.has_step(was, partner) {
+        has_id(now, was.id)
+      } else {
+        not has_id(@tracks.of(partner).steps, was.id)
+      }
+    }
+}
+
+// Whether the steps of `before`'s `section` keep their ids among the `uses` that start at `from` if
+// one that names no section has them, and are otherwise removed.
+spec fn Draft.shares_out(
+  self,
+  from: Int,
+  before: Draft,
+  section: Int,
+  uses: [Use],
+  partner: Partner,
+) -> Bool {
+  every was in before.section(section, partner) {
+    if uses.any(use => use.from_section is none and use.has_step(was, partner)) {
+      has_id(@passage(from, from + uses.size, partner), was.id)
+    } else {
+      not has_id(@tracks.of(partner).steps, was.id)
+    }
+  }
+}
+
+// Whether a step is in `from..to` twice, within one section or in two that `uses` don't name.
+spec fn Draft.repeats_a_step(self, from: Int, to: Int, uses: [Use], partner: Partner) -> Bool {
+  any one in from..to {
+    any other in from..to {
+      (one == other or not (is_named(one, uses) or is_named(other, uses)))
+        and share_a_step(@section(one, partner), @section(other, partner))
+    }
+  }
+}
+
+spec fn share_a_step(steps: [Step], others: [Step]) -> Bool {
+  steps.any(step => others.any(other => step.source == other.source and step.id != other.id))
+}
 
 // Returns this draft with `uses` in place of the sections in `from..to`.
 pub fn Draft.spliced(self, from: Size, to: Size, uses: [Use]) -> Draft {
@@ -194,33 +281,21 @@ pub fn Draft.spliced(self, from: Size, to: Size, uses: [Use]) -> Draft {
     }
   }
 
-  // A step of the passage keeps its id, and so its feedback, exactly when a new phrase has it too.
+  // If a phrase says which section it was, that section's feedback goes there or loses its step.
   claim if succeeds {
     every partner: Partner {
-      every was in @passage(from, to, partner) {
-        if uses.any(use => use.phrase.parts.of(partner).any(step => step.id == was.source)) {
-          result.passage(from, from + uses.size, partner).any(step => step.id == was.id)
-        } else {
-          not result.tracks.of(partner).steps.any(step => step.id == was.id)
-        }
+      every at, use in uses {
+        if use.from_section is some(named) { result.inherits(from + at, self, named, use, partner) }
       }
     }
   }
 
-  // If a phrase says which section it was, that section's steps keep their ids there, and those
-  // that the phrase doesn't have are removed. So their feedback never goes anywhere else.
+  // Any other step of the passage keeps its id, and so its feedback, exactly when one of the other
+  // new phrases has it too.
   claim if succeeds {
     every partner: Partner {
-      every at, use in uses {
-        if use.from_section is some(named) {
-          every was in @section(named, partner) {
-            if use.phrase.parts.of(partner).any(step => step.id == was.source) {
-              has_id(result.section(from + at, partner), was.id)
-            } else {
-              not has_id(result.tracks.of(partner).steps, was.id)
-            }
-          }
-        }
+      every section in from..to {
+        if not is_named(section, uses) { result.shares_out(from, self, section, uses, partner) }
       }
     }
   }
@@ -228,17 +303,31 @@ pub fn Draft.spliced(self, from: Size, to: Size, uses: [Use]) -> Draft {
   // Feedback never lands on another step.
   claim if succeeds { result.keeps_ids_of(self) }
 
-  // It's only refused if a partner skates a step twice in the passage.
-  claim if fails {
-    repeats_a_step(@passage(from, to, :lead)) or repeats_a_step(@passage(from, to, :follow))
+  claim (fails BadFrom) == not names_sections_once(uses, from, to)
+
+  // Otherwise it's only refused if a partner skates a step twice in the sections that aren't named.
+  // No phrase has a step twice, but that isn't known here.
+  claim if fails and names_sections_once(uses, from, to) {
+    any partner: Partner { @repeats_a_step(from, to, uses, partner) }
   }
 
+  check_named_sections(uses, from, to)
   Layout { sections: new_sections, lead, follow } = lay_out(uses)
   spec added = new_sections
-  homes = each_partner(who => Homes {
-    before: homes_in(@sections[from..to], who),
-    after: homes_in(new_sections, who),
+  new_names = uses.map(use => use.from_section)
+  old_names = List.filled_by(to - from, at => {
+    if new_names.has(from + at) { some(from + at) } else { none }
   })
+
+  homes = each_partner(who => Homes {
+    before: homes_in(@sections[from..to], old_names, who),
+    after: homes_in(new_sections, new_names, who),
+  })
+
+  proof homes_by_section(self, from, to, old_names, homes.lead.before, :lead)
+  proof homes_by_section(self, from, to, old_names, homes.follow.before, :follow)
+  proof repeat_is_unnamed(self, from, to, uses, old_names, homes.lead.before, :lead)
+  proof repeat_is_unnamed(self, from, to, uses, old_names, homes.follow.before, :follow)
 
   spliced = Draft {
     sections: @sections[..from] + new_sections + @sections[to..],
@@ -277,6 +366,39 @@ pub fn Draft.spliced(self, from: Size, to: Size, uses: [Use]) -> Draft {
   proof offset_inside(self, spliced, from, to, added, 0, :follow)
   proof offset_inside(self, spliced, from, to, added, added.size, :lead)
   proof offset_inside(self, spliced, from, to, added, added.size, :follow)
+  prove spliced.sections[from..from + uses.size] == added
+  proof homes_by_section(spliced, from, from + uses.size, new_names, homes.lead.after, :lead)
+  proof homes_by_section(spliced, from, from + uses.size, new_names, homes.follow.after, :follow)
+  proof homes_by_use(spliced, from, uses, new_names, homes.lead.after, :lead)
+  proof homes_by_use(spliced, from, uses, new_names, homes.follow.after, :follow)
+  prove is_splice(self, spliced, from, to, uses, old_names, homes.lead, :lead)
+  prove is_splice(self, spliced, from, to, uses, old_names, homes.follow, :follow)
+  prove every partner: Partner {
+    every at, use in uses {
+      if use.from_section is some(named) { spliced.inherits(from + at, self, named, use, partner) }
+    }
+  } by {
+    named_use_inherits(self, spliced, from, to, uses, old_names, homes.of(partner), partner, at)
+  }
+
+  prove every partner: Partner {
+    every section in from..to {
+      if not is_named(section, uses) { spliced.shares_out(from, self, section, uses, partner) }
+    }
+  } by {
+    unnamed_section_is_shared_out(
+      self,
+      spliced,
+      from,
+      to,
+      uses,
+      old_names,
+      homes.of(partner),
+      partner,
+      section,
+    )
+  }
+
   spliced
 }
 

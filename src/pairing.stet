@@ -2,20 +2,27 @@
 //
 // A phrase may be used several times, and its copies have the same steps, so a step may be on each
 // side more than once. Those are paired in order, but no step leaves a section that's still there.
+// If the coach says which section a phrase was, those two are paired apart from all the rest.
 import ./phrase { PhraseStepId }
 
 part proofs/pairing
 
-// The use of a phrase that a step is skated in.
-pub data Home { phrase_id: Int, is_mirrored: Bool }
+// The use of a phrase that a step is skated in. If a new phrase names the section that it was, both
+// have that section's number as `named`.
+pub data Home { phrase_id: Int, is_mirrored: Bool, named: Int? = none }
 pub data Place { source: PhraseStepId, home: Home }
+
+// Whether these count as the same step. One in a named section is no repeat of any outside it.
+fn Place.matches(self, other: Place) -> Bool {
+  @source == other.source and @home.named == other.home.named
+}
 
 // A passage repeats a step, and there's no telling which of the repeats were meant to stay.
 pub data Ambiguous {}
 
 // How many of `places` are this step in this phrase, either way round.
 fn in_phrase(places: [Place], step: Place) -> Int {
-  places.count(each => each.source == step.source and each.home.phrase_id == step.home.phrase_id)
+  places.count(each => each.matches(step) and each.home.phrase_id == step.home.phrase_id)
 }
 
 // Whether a step may pass to its own phrase the other way round. If the passage has it both ways,
@@ -27,7 +34,7 @@ fn may_turn(was: Place, before: [Place], after: [Place]) -> Bool {
 
 spec fn has_repeat(places: [Place]) -> Bool {
   any i in 0..places.size {
-    any j in 0..i { places[i].source == places[j].source }
+    any j in 0..i { places[i].matches(places[j]) }
   }
 }
 
@@ -37,7 +44,7 @@ pub fn pair_up(before: [Place], after: [Place]) -> List<Int?> {
     result.size == after.size and every at, origin in result {
       if origin is some(was) {
         0 <= was < before.size
-          and before[was].source == after[at].source
+          and before[was].matches(after[at])
           and every earlier in 0..at { result[earlier] != origin }
       }
     }
@@ -46,7 +53,7 @@ pub fn pair_up(before: [Place], after: [Place]) -> List<Int?> {
   // A step that's still there isn't lost.
   claim if succeeds {
     every was, step in before {
-      if after.any(now => now.source == step.source) { result.has(some(was)) }
+      if after.any(now => now.matches(step)) { result.has(some(was)) }
     }
   }
 
@@ -81,7 +88,7 @@ pub fn pair_up(before: [Place], after: [Place]) -> List<Int?> {
 
     has_room = in_phrase(after, now) > in_phrase(before, now)
     found = spare.find_where(was => {
-      before[was].source == now.source
+      before[was].matches(now)
         and if before[was].home.phrase_id == now.home.phrase_id {
           before[was].home == now.home or can_turn[was]
         } else {
@@ -93,11 +100,11 @@ pub fn pair_up(before: [Place], after: [Place]) -> List<Int?> {
   }
 
   prove every was in spare {
-    has_repeat(before) or not after.any(now => now.source == before[was].source)
+    has_repeat(before) or not after.any(now => now.matches(before[was]))
   } by {
     lone_step_has_a_place(before, after, was)
   }
 
-  if spare.any(was => after.any(now => now.source == before[was].source)) { fail Ambiguous {} }
+  if spare.any(was => after.any(now => now.matches(before[was]))) { fail Ambiguous {} }
   origins
 }

@@ -7,11 +7,12 @@ import server/row
 import server/verbs { Verbs }
 import ./access { Coach }
 import ./accents { Accent, Accents }
-import ./draft { Draft, Use, max_sections }
+import ./draft { BadFrom, Draft, Use, max_sections }
 import ./draft_view { DraftView }
 import ./drafts { Program }
 import ./library
 import ./names { Name }
+import ./pairing { Ambiguous }
 import ./quota
 
 pub fn add_routes(edit router: http.Router<Text>) {
@@ -47,6 +48,7 @@ fn show_draft(coach: Coach, edit tx: Tx, id: Int) -> DraftView {
 
 // ## Splicing
 
+// `from` is the section that the phrase was, as they're numbered before the splice.
 data Inserted is Json { phrase_id: Int, is_mirrored: Bool = false, from: Int? = none }
 type Insertion = List<Inserted> where it.size <= max_sections
 
@@ -67,11 +69,17 @@ fn spliced(edit tx: Tx, coach: Coach, draft: Draft, wanted: Splice) -> Draft {
     uses.push(Use { phrase_id, is_mirrored, phrase, from_section: from })
   }
 
-  draft.spliced(wanted.at, wanted.at + wanted.remove, uses) catch _ {
-    fail error.conflict(
-      "The passage repeats a step, and it's unclear which repeats would stay. Change a shorter one.",
-      code: "ambiguous_passage",
-    )
+  draft.spliced(wanted.at, wanted.at + wanted.remove, uses) catch e {
+    match e {
+      BadFrom { at } => fail error.bad_request(
+        "insert[{at}] has a `from` that's repeated, or isn't one of the sections that are removed.",
+        code: "bad_from",
+      )
+      Ambiguous {} => fail error.conflict(
+        "The passage repeats a step, and it's unclear which repeats would stay. Change a shorter one.",
+        code: "ambiguous_passage",
+      )
+    }
   }
 }
 

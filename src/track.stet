@@ -34,8 +34,44 @@ pub spec fn Track.keeps_ids_of(self, earlier: Track) -> Bool {
 // The home of each step in a passage, and of each in its replacement.
 pub data Homes { before: List<Home>, after: List<Home> }
 
+spec fn Homes.are_named_alike(self, was: Int, now: Int) -> Bool {
+  0 <= was < @before.size and 0 <= now < @after.size and @before[was].named == @after[now].named
+}
+
+// Whether each of `removed` keeps its id in `added` if that has the same step in a home that's
+// named alike, and is otherwise gone from this track. The rest of `added` are new since `earlier`.
+pub spec fn Track.passes_on(
+  self,
+  earlier: Track,
+  removed: [Step],
+  added: [Step],
+  homes: Homes,
+) -> Bool {
+  (every i, was in removed {
+    if any at, step in added { step.source == was.source and homes.are_named_alike(i, at) } {
+      any at, step in added { step.id == was.id and homes.are_named_alike(i, at) }
+    } else {
+      not @steps.any(step => step.id == was.id)
+    }
+  })
+    and every at, step in added {
+      step.id >= earlier.next_id
+        or any i, was in removed { step.id == was.id and homes.are_named_alike(i, at) }
+    }
+}
+
+// Whether a step is there twice, in homes that are named alike.
+pub spec fn has_repeat(steps: [Step], homes: [Home]) -> Bool {
+  homes.size == steps.size and any i in 0..steps.size {
+    any j in 0..i {
+      steps[i].source == steps[j].source and homes[i].named == homes[j].named
+    }
+  }
+}
+
 // Returns this track with `wanted` in place of the steps in `from..to`. Those that `wanted` has too
-// keep their ids, even if they've been mirrored, edited or reordered.
+// keep their ids, even if they've been mirrored, edited or reordered, so long as their homes are
+// named alike.
 pub fn Track.replaced(self, from: Size, to: Size, wanted: [PhraseStep], homes: Homes) -> Track {
   require from <= to <= @steps.size
   require homes.before.size == to - from and homes.after.size == wanted.size
@@ -52,24 +88,14 @@ pub fn Track.replaced(self, from: Size, to: Size, wanted: [PhraseStep], homes: H
 
   // Feedback stays with a step that's still there, and is set aside if it isn't.
   claim if succeeds {
-    every was in @steps[from..to] {
-      if wanted.any(step => step.id == was.source) {
-        result.steps[from..from + wanted.size].any(step => step.id == was.id)
-      } else {
-        not result.steps.any(step => step.id == was.id)
-      }
-    }
+    result.passes_on(self, @steps[from..to], result.steps[from..from + wanted.size], homes)
   }
 
   // Feedback never lands on another step, now or after a later change.
   claim if succeeds { result.keeps_ids_of(self) }
 
   // It's only refused if the passage has a step twice.
-  claim if fails {
-    any i in from..to {
-      any j in from..i { @steps[i].source == @steps[j].source }
-    }
-  }
+  claim if fails { has_repeat(@steps[from..to], homes.before) }
 
   removed = @steps[from..to]
   origins = pairing.pair_up(

@@ -122,3 +122,242 @@ proof fn later_section_stays(
   offsets_grow(before, was, at, partner)
   offsets_grow(after, now, at - was + now, partner)
 }
+
+// Whether each step of `sections` has a home that's named as its section is.
+spec fn are_homes_in(homes: [Home], sections: [Section], named: [Int?], partner: Partner) -> Bool {
+  named.size == sections.size
+    and homes.size == step_count(sections, partner)
+    and every at in 0..sections.size {
+      every i in 0..homes.size {
+        if is_step_of(sections, at, i, partner) { homes[i].named == named[at] }
+      }
+    }
+}
+
+// Whether that partner's step at position `i` is in the section at `at`.
+spec fn is_step_of(sections: [Section], at: Int, i: Int, partner: Partner) -> Bool {
+  0 <= at < sections.size
+    and step_count(sections[..at], partner) <= i < step_count(sections[..at + 1], partner)
+}
+
+// The section that has that partner's step at position `i`.
+spec fn section_of(sections: [Section], i: Int, partner: Partner) -> Int {
+  claim if 0 <= i < step_count(sections, partner) { is_step_of(sections, result, i, partner) }
+
+  if sections.size == 0 { return 0 }
+  last = sections.size - 1
+  if i < step_count(sections[..last], partner) {
+    section_of(sections[..last], i, partner)
+  } else {
+    last
+  }
+}
+
+// The same as `are_homes_in`, but in terms of the steps of a draft's sections `from..to`.
+spec fn Draft.has_homes(
+  self,
+  from: Int,
+  to: Int,
+  named: [Int?],
+  homes: [Home],
+  partner: Partner,
+) -> Bool {
+  steps = @passage(from, to, partner)
+  named.size == to - from
+    and homes.size == steps.size
+    and (every i, step in steps {
+      any at in 0..named.size {
+        @section(from + at, partner).has(step) and homes[i].named == named[at]
+      }
+    })
+    and every at in 0..named.size {
+      every step in @section(from + at, partner) {
+        any i in 0..steps.size { steps[i] == step and homes[i].named == named[at] }
+      }
+    }
+}
+
+proof fn step_in_section(draft: Draft, from: Int, to: Int, at: Int, i: Int, partner: Partner) {
+  require 0 <= from <= to <= draft.sections.size
+  require is_step_of(draft.sections[from..to], at, i, partner)
+  claim 0 <= i < draft.passage(from, to, partner).size
+    and draft.section(from + at, partner).has(draft.passage(from, to, partner)[i])
+
+  offsets_grow(draft, from, from + at, partner)
+  offsets_grow(draft, from, from + at + 1, partner)
+  offsets_grow(draft, from + at + 1, to, partner)
+  spec k = i - step_count(draft.sections[from..to][..at], partner)
+  prove draft.section(from + at, partner)[k] == draft.passage(from, to, partner)[i]
+}
+
+proof fn step_in_passage(draft: Draft, from: Int, to: Int, at: Int, k: Int, partner: Partner) {
+  require 0 <= from <= from + at < to <= draft.sections.size
+  require 0 <= k < draft.section(from + at, partner).size
+
+  spec i = step_count(draft.sections[from..to][..at], partner) + k
+  claim is_step_of(draft.sections[from..to], at, i, partner)
+    and 0 <= i < draft.passage(from, to, partner).size
+    and draft.passage(from, to, partner)[i] == draft.section(from + at, partner)[k]
+
+  offsets_grow(draft, from, from + at, partner)
+  offsets_grow(draft, from, from + at + 1, partner)
+  offsets_grow(draft, from + at + 1, to, partner)
+}
+
+proof fn homes_by_section(
+  draft: Draft,
+  from: Int,
+  to: Int,
+  named: [Int?],
+  homes: [Home],
+  partner: Partner,
+) {
+  require 0 <= from <= to <= draft.sections.size
+  require are_homes_in(homes, draft.sections[from..to], named, partner)
+  claim draft.has_homes(from, to, named, homes, partner)
+
+  spec steps = draft.passage(from, to, partner)
+  offsets_grow(draft, from, to, partner)
+  prove every i, step in steps {
+    any at in 0..named.size {
+      draft.section(from + at, partner).has(step) and homes[i].named == named[at]
+    }
+  } by {
+    step_in_section(draft, from, to, section_of(draft.sections[from..to], i, partner), i, partner)
+  }
+
+  prove every at in 0..named.size {
+    every k, step in draft.section(from + at, partner) {
+      any i in 0..steps.size { steps[i] == step and homes[i].named == named[at] }
+    }
+  } by {
+    step_in_passage(draft, from, to, at, k, partner)
+  }
+}
+
+// Whether each section from `from` on has its own number if one of `uses` names it, and else none.
+spec fn are_names_by(names: [Int?], from: Int, uses: [Use]) -> Bool {
+  every at, name in names {
+    match name {
+      some(named) => named == from + at and is_named(from + at, uses)
+      none => not is_named(from + at, uses)
+    }
+  }
+}
+
+proof fn repeat_is_unnamed(
+  draft: Draft,
+  from: Int,
+  to: Int,
+  uses: [Use],
+  names: [Int?],
+  homes: [Home],
+  partner: Partner,
+) {
+  require 0 <= from <= to <= draft.sections.size
+  require are_names_by(names, from, uses) and draft.has_homes(from, to, names, homes, partner)
+  claim if track.has_repeat(draft.passage(from, to, partner), homes) {
+    draft.repeats_a_step(from, to, uses, partner)
+  }
+}
+
+// Whether these are the steps that `uses` put in at `from`, each in a home that's named as its use
+// is.
+spec fn Draft.has_homes_of(self, from: Int, uses: [Use], homes: [Home], partner: Partner) -> Bool {
+  steps = @passage(from, from + uses.size, partner)
+  homes.size == steps.size
+    and (every i, step in steps {
+      any at, use in uses {
+        homes[i].named == use.from_section
+          and use.has_step(step, partner)
+          and @section(from + at, partner).has(step)
+      }
+    })
+    and every at, use in uses {
+      (every step in @section(from + at, partner) {
+        any i in 0..steps.size { steps[i] == step and homes[i].named == use.from_section }
+      })
+        and every own in use.phrase.parts.of(partner) {
+          @section(from + at, partner).any(step => step.source == own.id)
+        }
+    }
+}
+
+proof fn homes_by_use(
+  draft: Draft,
+  from: Int,
+  uses: [Use],
+  names: [Int?],
+  homes: [Home],
+  partner: Partner,
+) {
+  require names.size == uses.size and every at, use in uses { names[at] == use.from_section }
+  require every at, use in uses { draft.has_use(from + at, use) }
+  require draft.has_homes(from, from + uses.size, names, homes, partner)
+  claim draft.has_homes_of(from, uses, homes, partner)
+}
+
+// What's known of one partner's steps once `uses` have replaced the sections `from..to`.
+spec fn is_splice(
+  before: Draft,
+  after: Draft,
+  from: Int,
+  to: Int,
+  uses: [Use],
+  names: [Int?],
+  homes: Homes,
+  partner: Partner,
+) -> Bool {
+  names_sections_once(uses, from, to)
+    and are_names_by(names, from, uses)
+    and before.has_homes(from, to, names, homes.before, partner)
+    and after.has_homes_of(from, uses, homes.after, partner)
+    and after.tracks.of(partner).passes_on(
+      before.tracks.of(partner),
+      before.passage(from, to, partner),
+      after.passage(from, from + uses.size, partner),
+      homes,
+    )
+}
+
+proof fn named_use_inherits(
+  before: Draft,
+  after: Draft,
+  from: Int,
+  to: Int,
+  uses: [Use],
+  names: [Int?],
+  homes: Homes,
+  partner: Partner,
+  at: Int,
+) {
+  require is_splice(before, after, from, to, uses, names, homes, partner) and 0 <= at < uses.size
+  claim if uses[at].from_section is some(named) {
+    after.inherits(from + at, before, named, uses[at], partner)
+  }
+
+  if uses[at].from_section is some(named) {
+    prove names[named - from] == named
+    prove every other in 0..uses.size {
+      if uses[other].from_section == named { other == at }
+    }
+  }
+}
+
+proof fn unnamed_section_is_shared_out(
+  before: Draft,
+  after: Draft,
+  from: Int,
+  to: Int,
+  uses: [Use],
+  names: [Int?],
+  homes: Homes,
+  partner: Partner,
+  section: Int,
+) {
+  require is_splice(before, after, from, to, uses, names, homes, partner) and from <= section < to
+  require not is_named(section, uses)
+  claim after.shares_out(from, before, section, uses, partner)
+
+  prove names[section - from] is none
+}

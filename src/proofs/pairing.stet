@@ -2,7 +2,7 @@
 part of pairing
 
 spec fn may_become(was: Place, now: Place, before: [Place], after: [Place]) -> Bool {
-  was.source == now.source
+  was.matches(now)
     and if was.home.phrase_id == now.home.phrase_id {
       was.home == now.home or may_turn(was, before, after)
     } else {
@@ -15,6 +15,6 @@ spec fn may_become(was: Place, now: Place, before: [Place], after: [Place]) -> B
 proof fn lone_step_has_a_place(before: [Place], after: [Place], was: Int) {
   require 0 <= was < before.size
   claim has_repeat(before)
-    or not after.any(now => now.source == before[was].source)
+    or not after.any(now => now.matches(before[was]))
     or after.any(now => may_become(before[was], now, before, after))
 }

@@ -48,8 +48,8 @@ fn set_up_coach(name: Str) -> Customer {
     _ = skater.client.put("{program.path}/learned", `{"version":1}`)
   }
 
-  _ = coach.post("{program.path}/splices/preview", program.splice_json(1, 1, [turn]))
-  _ = program.splice(1, 1, [turn])
+  _ = coach.post("{program.path}/splices/preview", program.splice_json(1, 1, [turn], [1]))
+  _ = program.splice(1, 1, [turn], [1])
 
   skaters = [lead.client, follow.client]
   Customer {

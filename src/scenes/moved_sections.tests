@@ -1,7 +1,9 @@
 // Splices that say which section a phrase was.
 import keys
 import server/scenarios { Reply }
-import ./clients { Program, add_coach, add_phrase, add_program, column, fake_keys, with_server }
+import ./clients {
+  Program, add_coach, add_phrase, add_program, column, fake_keys, phrase_json, with_server,
+}
 
 with scenarios
 with Keys, keys.KeyChecks = fake_keys()
@@ -38,5 +40,95 @@ test "feedback and accents follow a section that changes places with its mirror 
     expect_ids(swapped, "3 4 1 2")
     expect feedback_on(program) == ["attached 5.00"]
     expect column(swapped, "accents", "state") == "step_moved"
+  })
+}
+
+test "sections are mirrored in place if the splice says so, or names none" {
+  partner = each("lead", "follow")
+  from: List<Int?> = if each(true, false) { [0, 1] } else { [] }
+  with_server(() => {
+    ann = add_coach("ann")
+    pattern = add_phrase(ann, push_and_close)
+    program = add_program(ann, [pattern, -pattern])
+    _ = (program.comment(ann, partner, 1), program.set_accents([(1, 1)], partner))
+
+    mirrored = program.splice(0, 2, [-pattern, pattern], from)
+    expect_ids(mirrored, "1 2 3 4")
+    expect feedback_on(program) == ["step_changed 1.00"]
+    expect column(mirrored, "accents", "state") == "on_its_step"
+  })
+}
+
+test "naming the repeat that stays settles an ambiguous passage" {
+  partner = each("lead", "follow")
+  with_server(() => {
+    ann = add_coach("ann")
+    (pattern, glide) = (add_phrase(ann, push_and_close), add_phrase(ann, "Bh>Bh:4"))
+    program = add_program(ann, [pattern, glide, pattern])
+    for step in [1, 3, 4] { _ = program.comment(ann, partner, step) }
+
+    refused = program.splice(0, 3, [glide, pattern])
+    expect refused.status() == 409 and refused.text_at("code") == "ambiguous_passage"
+    expect_ids(program.splice(0, 3, [glide, pattern], [none, 2]), "3 4 5")
+    expect feedback_on(program) == ["set_aside", "attached 1.00", "attached 5.00"]
+  })
+}
+
+test "a repeat that's put in front of a named section is new" {
+  partner = each("lead", "follow")
+  with_server(() => {
+    ann = add_coach("ann")
+    pattern = add_phrase(ann, push_and_close)
+    program = add_program(ann, [pattern])
+    _ = program.comment(ann, partner, 1)
+    expect_ids(program.splice(0, 1, [pattern, pattern], [none, 0]), "3 4 1 2")
+    expect feedback_on(program) == ["attached 5.00"]
+  })
+}
+
+test "a named section's step that its copy lacks is removed, though another phrase has it" {
+  partner = each("lead", "follow")
+  with_server(() => {
+    ann = add_coach("ann")
+    pattern = add_phrase(ann, push_and_close)
+    copied = ann.post("/phrases/{pattern}/copies", `{"name":"variation"}`)
+    variation = copied.int_at("id")
+    steps = ["lead", "follow"].map(who => "{copied.int_at("{who}.0.id")}=Bh>Lh:2 Lh>Bh:2")
+    edited = ann.put("/phrases/{variation}", phrase_json(`"revision":1`, steps[0], steps[1]))
+    expect edited.status() == 200
+
+    program = add_program(ann, [pattern])
+    for step in [1, 2] { _ = program.comment(ann, partner, step) }
+    expect_ids(program.splice(0, 1, [variation, pattern], [0, none]), "1 3 4 5")
+    expect feedback_on(program) == ["attached 1.00", "set_aside"]
+  })
+}
+
+test "a section that's outside the passage, or is named twice, is refused" {
+  with_server(() => {
+    ann = add_coach("ann")
+    pattern = add_phrase(ann, push_and_close)
+    program = add_program(ann, [pattern, add_phrase(ann, "Bh>Bh:4"), pattern])
+    before = program.draft()
+    splices: List<(Int, List<Int?>)> = [
+      (2, [0]),
+      (2, [3]),
+      (2, [2, 2]),
+      (2, [2, none, 1, 2]),
+      (2, [-1]),
+      (2, [Int.max_value()]),
+      (1, [2]),
+      (0, [1]),
+    ]
+
+    for (remove, from) in splices {
+      body = program.splice_json(1, remove, from.map(_ => pattern), from)
+      for route in ["splices", "splices/preview"] {
+        refused = ann.post("{program.path}/{route}", body)
+        expect refused.status() == 400 and refused.text_at("code") == "bad_from"
+      }
+    }
+
+    expect program.draft().body == before.body
   })
 }
