@@ -209,6 +209,7 @@ type Edit = mirror | drop_first(Pick) | add_last(Pick) | lengthen(Pick) | change
 type Action =
   | splice(at: Pick, removes: Bool, phrase: Pick?, is_mirrored: Bool)
   | swap(at: Pick)
+  | move(at: Pick, to: Pick, turns: Bool)
   | rewrite(phrase: Pick, change: Edit)
   | comment(partner: Pick, step: Pick)
   | accent(partner: Pick, step: Pick)
@@ -269,6 +270,17 @@ fn Model.act(edit self, which: Int, action: Action) {
       dance.uses.swap(at, at + 1)
       expect dance.server.splice(at, 2, dance.uses[at..at + 2].map(use => @sent(use))).status()
         == 200
+    }
+    :move(pick, destination, turns) => if not dance.uses.is_empty() {
+      (at, to) = (pick % dance.uses.size, destination % dance.uses.size)
+      tags = dance.uses.map(use => use.tag)
+      var moved = dance.uses.remove(at)
+      if turns { moved.is_mirrored = not moved.is_mirrored }
+      dance.uses.insert(to, moved)
+
+      passage = dance.uses[min(at, to)..max(at, to) + 1]
+      (sent, from) = (passage.map(use => @sent(use)), passage.map(use => tags.find(use.tag)))
+      expect dance.server.splice(min(at, to), passage.size, sent, from).status() == 200
     }
     :rewrite(phrase, change) => @rewrite(phrase % 2, change)
     :comment(who, pick) => if @pick_step(dance, who % 2, pick) is some((placed, step_id)) {
@@ -397,4 +409,19 @@ test "the server agrees with the model through a season of approvals" {
   with_server(() => {
     expect play(season.map(action => (true, action))).dances[1].versions.size == 4
   })
+}
+
+// The first program has one phrase twice, with feedback and accents on each partner's steps.
+test "the server agrees with the model as uses of one phrase pass each other" {
+  moves: List<Action> = [
+    :move(0, 1, false),
+    :approve,
+    :splice(1, false, 0, true),
+    :comment(1, 1),
+    :move(2, 0, true),
+    :rewrite(0, :add_last(0)),
+    :move(1, 2, false),
+  ]
+
+  with_server(() => { _ = play(moves.map(action => (false, action))) })
 }
