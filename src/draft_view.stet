@@ -7,6 +7,7 @@ import ./accents
 import ./draft { Draft }
 import ./drafts { Program, Status }
 import ./feedback
+import ./holds
 import ./library
 import ./moves { Beats, Stance }
 import ./pair { Pair, each_partner }
@@ -24,6 +25,7 @@ pub data DraftView is Json {
   sections: List<SectionView>,
   steps: Pair<List<Timed>>,
   breaks: List<Break>,
+  hold_clashes: List<holds.Clash>,
   accents: List<accents.Checked>,
   set_aside_feedback: List<Int>,
   since_approval: Pair<Changes>?,  // What approving this draft would make the skaters relearn.
@@ -114,6 +116,7 @@ fn since_approval(
 pub fn of(edit tx: Tx, coach: Coach, program: Program) -> DraftView {
   spec tracks = program.draft.value.tracks
   claim if succeeds { timing.are_timings_of(result.steps, tracks) }
+  claim if succeeds { holds.are_clashes_in(result.hold_clashes, result.steps) }
   claim if succeeds {
     accents.are_checked(result.accents, program.draft.value.accents, result.steps)
   }
@@ -133,6 +136,7 @@ pub fn of(edit tx: Tx, coach: Coach, program: Program) -> DraftView {
     status: program.status,
     beats,
     sections: List.filled_by(draft.sections.size, at => section_view(draft, at, steps)),
+    hold_clashes: holds.clashes(steps),
     accents: accents.check_all(draft.accents, steps),
     since_approval: since_approval(edit tx, coach, program, steps),
     steps,

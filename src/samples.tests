@@ -1,7 +1,7 @@
 // A shorthand for the tests' steps. "L>R:2" goes from the left foot to the right in two beats, and
 // B is both feet. A capital letter travels forward and a small one backward. The hold is a waltz
-// hold, unless the letter is followed by k for a kilian hold, q for a reverse one or h for hand in
-// hand, as in "L>Rk:2".
+// hold, unless the letter is followed by k for a kilian hold, q for a reverse one, h for hand in
+// hand or a for apart, as in "L>Rk:2".
 import ./draft { Draft, Use }
 import ./moves { Beats, Length, Move, Stance }
 import ./pair { Pair }
@@ -20,6 +20,7 @@ pub fn stance(text: Str) -> Stance {
       "k" => :kilian
       "q" => :reverse_kilian
       "h" => :hand_in_hand
+      "a" => :apart
       else => :waltz
     },
   }

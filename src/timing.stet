@@ -9,6 +9,16 @@ pub fn total_beats(steps: [Step]) -> Beats { steps.sum(step => step.move.beats) 
 // A step, and the beat on which it starts.
 pub data Timed is Json { id: Int, beat: Beats, move: Move }
 
+// The beat on which the next step would start.
+pub fn Timed.end(self) -> Beats { @beat + @move.beats }
+
+// Whether the first step starts on beat 1, and each of the others as the one before it ends.
+pub spec fn is_unbroken(placed: [Timed]) -> Bool {
+  every at, step in placed {
+    step.beat == if at == 0 { 1 } else { placed[at - 1].beat + placed[at - 1].move.beats }
+  }
+}
+
 // Whether `placed` are these steps, each on the beat where the one before it ends.
 pub spec fn is_timing_of(placed: [Timed], steps: [Step]) -> Bool {
   placed.size == steps.size and every at, step in steps {
@@ -19,7 +29,7 @@ pub spec fn is_timing_of(placed: [Timed], steps: [Step]) -> Bool {
 }
 
 pub fn timed(steps: [Step]) -> List<Timed> {
-  claim is_timing_of(result, steps)
+  claim is_timing_of(result, steps) and is_unbroken(result)
 
   var placed = List<Timed>(), beat: Beats = 1
   for step in steps {

@@ -91,6 +91,32 @@ fn Model.is_sound(self, dance: Dance) -> Bool {
   totals[0] > 0 and totals[0] == totals[1] and @breaks(dance).is_empty()
 }
 
+fn starting_hold(step: Step) -> Text { ["reverse_kilian", "waltz", "kilian"][step.hold + 1] }
+
+fn hold_on(steps: [Placed], partner: Int, beat: Int) -> Text? {
+  for each in steps {
+    if each.place.partner != partner { continue }
+    if each.beat == beat { return starting_hold(each.step) }
+    if each.beat < beat < each.beat + each.step.beats and each.step.hold == 0 { return "waltz" }
+  }
+
+  none
+}
+
+// Both partners always finish in a waltz hold, so there's no clash at the end.
+fn clashes_json(steps: [Placed]) -> Text {
+  var clashes = List<Text>()
+  for beat in Set.of(steps.map(each => each.beat)).keys().sorted() {
+    lead = hold_on(steps, 0, beat) else continue
+    follow = hold_on(steps, 1, beat) else continue
+    if lead != follow {
+      clashes.push("\{\"beat\":{beat}.00,\"lead\":\"{lead}\",\"follow\":\"{follow}\"}")
+    }
+  }
+
+  "[{clashes.join(",")}]"
+}
+
 fn beats_of(steps: [Placed]) -> Text { steps.map(each => "{each.beat}.00").join(" ") }
 
 fn beat_of(steps: [Placed], place: Place) -> Int? {
@@ -106,7 +132,7 @@ fn expect_steps(reply: Reply, placed: [Placed]) {
     expect column(reply, "steps.{name}", "move.end.foot")
       == own.map(each => if each.step.ends_left { "left" } else { "right" }).join(" ")
     expect column(reply, "steps.{name}", "move.start.hold")
-      == own.map(each => ["reverse_kilian", "waltz", "kilian"][each.step.hold + 1]).join(" ")
+      == own.map(each => starting_hold(each.step)).join(" ")
   }
 }
 
@@ -149,6 +175,7 @@ fn Model.compare(self, dance: Dance) {
   (path, draft, steps) = (dance.server.path, dance.server.draft(), @placed(dance))
   expect_steps(draft, steps)
   expect column(draft, "breaks", "at") == @breaks(dance).map(at => "{at}").join(" ")
+  expect draft.json_at("hold_clashes") == clashes_json(steps)
   expect (draft.text_at("status") != "unfinished") == @is_sound(dance)
   expect column(draft, "accents", "state") == accent_states(dance.accents, steps).join(" ")
 
