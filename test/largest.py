@@ -33,21 +33,21 @@ def call(token, method, path, body=None, expected=(200, 201, 204)):
     return json.loads(text or "null")
 
 
-def stance(foot):
-    return {"foot": foot, "direction": "backward", "hold": "hand_in_hand"}
+def stance(foot, hold):
+    return {"foot": foot, "direction": "backward", "hold": hold}
 
 
 # The steps go from the left foot to `last_foot`.
-def part(size, last_foot, beats=64):
+def part(size, last_foot, beats, hold):
     ends = ["left"] * (size - 1) + [last_foot]
-    return [
-        {"move": {"name": NAME, "start": stance("left"), "end": stance(end), "beats": beats}}
-        for end in ends
-    ]
+    move = {"name": NAME, "start": stance("left", hold), "beats": beats}
+    return [{"move": {**move, "end": stance(end, hold)}} for end in ends]
 
 
-def phrase(size, last_foot, **fields):
-    return {"lead": part(size, last_foot), "follow": part(size, last_foot), **fields}
+# The partners' holds clash on every step.
+def phrase(size, last_foot, beats=64, **fields):
+    lead, follow = [part(size, last_foot, beats, hold) for hold in ("hand_in_hand", "waltz")]
+    return {"lead": lead, "follow": follow, **fields}
 
 
 def exercise():
@@ -87,11 +87,18 @@ def exercise():
     for draft in drafts + [call(coach, "POST", f"{path}/splices/preview", again)]:
         assert [len(seam["links"]) for seam in draft["breaks"]] == [5] * 199
         assert len(draft["set_aside_feedback"]) == 100
+        assert [clash["beat"] for clash in draft["hold_clashes"]] == list(range(1, 64002, 64))
+
+    # Every section is named, and they're put in the opposite order.
+    backward = [{"phrase_id": shared["id"], "from": at} for at in reversed(range(200))]
+    for route in "splices/preview", "splices":
+        moved = call(coach, "POST", f"{path}/{route}", {**again, "insert": backward})
+        ids = [section["step_ids"] for section in moved["sections"]]
+        assert ids == [section["step_ids"] for section in reversed(drafts[0]["sections"])]
 
     call(coach, "POST", f"{url}/mirror", {"revision": 2})
-    shorter = {"revision": 3, "lead": part(5, "left", 63), "follow": part(5, "left", 63)}
-    call(coach, "PUT", url, shorter)
-    call(coach, "POST", f"{path}/versions", {"revision": 6})
+    call(coach, "PUT", url, phrase(5, "left", beats=63, revision=3))
+    call(coach, "POST", f"{path}/versions", {"revision": 7})
     changes = call(lead["token"], "GET", f"{path}/changes")
     assert len(changes["lead"]["relearn"]) == len(changes["lead"]["dropped"]) == 1000
     assert len(changes["lost_accents"]) == 200
