@@ -78,6 +78,7 @@ pub fn clashes(steps: Pair<List<Timed>>) -> List<Clash> {
     if follow.end() == beat { follow_at += 1 }
   }
 
+  // A partner who has finished has no hold on any later beat.
   proof in_order(steps.lead)
   proof in_order(steps.follow)
 

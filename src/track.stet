@@ -120,6 +120,7 @@ pub fn Track.replaced(self, from: Size, to: Size, wanted: [PhraseStep], homes: H
       }
     }
 
+    // No id is used twice.
     invariant every i in 0..passage.size {
       every j in 0..i { passage[i].id != passage[j].id }
     }

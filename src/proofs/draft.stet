@@ -184,10 +184,6 @@ proof fn step_in_section(draft: Draft, from: Int, to: Int, at: Int, i: Int, part
     and draft.section(from + at, partner).has(draft.passage(from, to, partner)[i])
 
   offsets_grow(draft, from, from + at, partner)
-  offsets_grow(draft, from, from + at + 1, partner)
-  offsets_grow(draft, from + at + 1, to, partner)
-  spec k = i - step_count(draft.sections[from..to][..at], partner)
-  prove draft.section(from + at, partner)[k] == draft.passage(from, to, partner)[i]
 }
 
 proof fn step_in_passage(draft: Draft, from: Int, to: Int, at: Int, k: Int, partner: Partner) {
@@ -198,10 +194,6 @@ proof fn step_in_passage(draft: Draft, from: Int, to: Int, at: Int, k: Int, part
   claim is_step_of(draft.sections[from..to], at, i, partner)
     and 0 <= i < draft.passage(from, to, partner).size
     and draft.passage(from, to, partner)[i] == draft.section(from + at, partner)[k]
-
-  offsets_grow(draft, from, from + at, partner)
-  offsets_grow(draft, from, from + at + 1, partner)
-  offsets_grow(draft, from + at + 1, to, partner)
 }
 
 proof fn homes_by_section(

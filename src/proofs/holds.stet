@@ -36,6 +36,4 @@ proof fn only_step_then(steps: [Timed], at: Int) {
         and has_hold(steps, clash.beat, clash.follow) == (hold_on(step, clash.beat) == clash.follow)
     }
   }
-
-  in_order(steps)
 }
