@@ -367,38 +367,8 @@ pub fn Draft.spliced(self, from: Size, to: Size, uses: [Use]) -> Draft {
   proof offset_inside(self, spliced, from, to, added, added.size, :lead)
   proof offset_inside(self, spliced, from, to, added, added.size, :follow)
   prove spliced.sections[from..from + uses.size] == added
-  proof homes_by_section(spliced, from, from + uses.size, new_names, homes.lead.after, :lead)
-  proof homes_by_section(spliced, from, from + uses.size, new_names, homes.follow.after, :follow)
-  proof homes_by_use(spliced, from, uses, new_names, homes.lead.after, :lead)
-  proof homes_by_use(spliced, from, uses, new_names, homes.follow.after, :follow)
-  prove is_splice(self, spliced, from, to, uses, old_names, homes.lead, :lead)
-  prove is_splice(self, spliced, from, to, uses, old_names, homes.follow, :follow)
-  prove every partner: Partner {
-    every at, use in uses {
-      if use.from_section is some(named) { spliced.inherits(from + at, self, named, use, partner) }
-    }
-  } by {
-    named_use_inherits(self, spliced, from, to, uses, old_names, homes.of(partner), partner, at)
-  }
-
-  prove every partner: Partner {
-    every section in from..to {
-      if not is_named(section, uses) { spliced.shares_out(from, self, section, uses, partner) }
-    }
-  } by {
-    unnamed_section_is_shared_out(
-      self,
-      spliced,
-      from,
-      to,
-      uses,
-      old_names,
-      homes.of(partner),
-      partner,
-      section,
-    )
-  }
-
+  proof ids_follow_names(self, spliced, from, to, uses, old_names, new_names, homes.lead, :lead)
+  proof ids_follow_names(self, spliced, from, to, uses, old_names, new_names, homes.follow, :follow)
   spliced
 }
 

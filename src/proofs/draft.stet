@@ -353,3 +353,48 @@ proof fn unnamed_section_is_shared_out(
 
   prove names[section - from] is none
 }
+
+// Takes what a track says about its steps' homes, and says it about the sections that have them.
+proof fn ids_follow_names(
+  before: Draft,
+  after: Draft,
+  from: Int,
+  to: Int,
+  uses: [Use],
+  old_names: [Int?],
+  new_names: [Int?],
+  homes: Homes,
+  partner: Partner,
+) {
+  spec end = from + uses.size
+
+  require 0 <= from and end <= after.sections.size
+  require names_sections_once(uses, from, to) and are_names_by(old_names, from, uses)
+  require new_names.size == uses.size
+  require every at, use in uses { new_names[at] == use.from_section }
+  require every at, use in uses { after.has_use(from + at, use) }
+  require before.has_homes(from, to, old_names, homes.before, partner)
+  require are_homes_in(homes.after, after.sections[from..end], new_names, partner)
+  require after.tracks.of(partner).passes_on(
+    before.tracks.of(partner),
+    before.passage(from, to, partner),
+    after.passage(from, end, partner),
+    homes,
+  )
+
+  claim every at, use in uses {
+    if use.from_section is some(named) { after.inherits(from + at, before, named, use, partner) }
+  } by {
+    homes_by_section(after, from, end, new_names, homes.after, partner)
+    homes_by_use(after, from, uses, new_names, homes.after, partner)
+    named_use_inherits(before, after, from, to, uses, old_names, homes, partner, at)
+  }
+
+  claim every section in from..to {
+    if not is_named(section, uses) { after.shares_out(from, before, section, uses, partner) }
+  } by {
+    homes_by_section(after, from, end, new_names, homes.after, partner)
+    homes_by_use(after, from, uses, new_names, homes.after, partner)
+    unnamed_section_is_shared_out(before, after, from, to, uses, old_names, homes, partner, section)
+  }
+}
