@@ -1,7 +1,8 @@
 # Notes
 
 ## Open questions about the spec
-None.
+- If an inserted phrase is itself a link, adding that link before it or after it can make the very
+  same splice. Is that one fit or two? For now it's one, listed in the earlier of its places.
 
 ## Rules that must always hold
 1. In an approved program, both partners have the same total beats, and each step begins as the
@@ -16,6 +17,10 @@ None.
 6. A skater is told of every step that they must relearn, and every accent that has lost its step.
 7. Only its coach changes a phrase or a program, and only the coach and its two skaters see a program.
 8. Every clash of holds is listed, and nothing else is.
+9. A program that has music is only approved at exactly that length.
+10. A fit, sent before anything else changes, is accepted, connects for both partners, and lands on
+    the beats asked for. Without `resume_on`, every step after the passage keeps its beat.
+11. No fit is missed, unless five come before it.
 
 ## Other rules
 - A phrase needs a step for each partner, and its own steps must connect. Its partners' beats may differ.
@@ -33,11 +38,18 @@ None.
   over, as when only some would stay, the splice is refused, since feedback could go to the wrong one.
 - Removing a step is final. If its phrase is spliced in again later, the feedback stays set aside and
   its accents stay lost. To move a section, replace a passage that covers its old and new places.
-- A link is a single phrase marked `is_link`, as written or mirrored. Those that leave the partners'
-  total beats closest are offered first, and then the shortest. They're offered even if the draft is
-  too long to take one.
+- A link is a single phrase marked `is_link`, as written or mirrored. At a break, those that leave
+  the partners' total beats closest are offered first, and then the shortest. They're offered there
+  even if the draft is too long to take one.
 - A draft is `unfinished` if it can't be approved, `ready` if it can, and `approved` until it next
-  changes. A change to its accents counts.
+  changes. A change to its accents or its music counts.
+- Only an approval is refused for missing the music's length, and `wrong_length` comes after every
+  other refusal, including the limit on versions.
+- The music is only cleared by a null. A request that leaves `beats` out gets 400.
+- A search for fits gets its preview's refusal ahead of the 400 for a `start_on` with nothing inserted.
+- Inserted phrases that don't connect with each other have no fits. Neither that nor `start_on`
+  changes `beats_to_fill`, which is for the links on both sides together.
+- A fit's `lost_accents` includes those that were lost already.
 - An accent is meant for the start of a step. A lost accent doesn't stop an approval.
 - Holds are compared once on each beat on which either partner starts a step. A partner who starts
   one then has its starting hold, and one in the middle of a step that starts and ends in the same
