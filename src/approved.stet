@@ -2,7 +2,7 @@
 // again as it's read.
 import json { Json }
 import ./pair { Pair }
-import ./timing
+import ./timing { MusicBeats }
 import ./track { Step, Track }
 
 pub type Approved { pub readonly tracks: Pair<Track> }
@@ -20,20 +20,19 @@ pub type Approved { pub readonly tracks: Pair<Track> }
 
 pub Approved is Json { is_saved = true }
 
-pub type Fault = no_steps | not_connected | uneven_beats
+pub type Fault = no_steps | not_connected | uneven_beats | wrong_length
 
 fn connects(steps: [Step]) -> Bool {
   every at in 1..steps.size { steps[at - 1].move.end == steps[at].move.start }
 }
 
 // Returns what stops these steps from being approved.
-pub fn fault(tracks: Pair<Track>) -> Fault? {
+pub fn fault(tracks: Pair<Track>, music: MusicBeats?) -> Fault? {
   if tracks.lead.steps.is_empty() { return :no_steps }
   if not (connects(tracks.lead.steps) and connects(tracks.follow.steps)) { return :not_connected }
-  if timing.total_beats(tracks.lead.steps) != timing.total_beats(tracks.follow.steps) {
-    return :uneven_beats
-  }
-
+  total = timing.total_beats(tracks.lead.steps)
+  if total != timing.total_beats(tracks.follow.steps) { return :uneven_beats }
+  if music is some(length) and total != length { return :wrong_length }
   none
 }
 
@@ -44,10 +43,22 @@ pub spec fn can_be_skated(lead: [Step], follow: [Step]) -> Bool {
     and (every at in 1..follow.size { follow[at].move.start == follow[at - 1].move.end })
 }
 
-pub fn approve(tracks: Pair<Track>) -> Approved {
-  claim succeeds == can_be_skated(tracks.lead.steps, tracks.follow.steps)
+// Whether both partners finish with the music, if there is any.
+pub spec fn ends_with_music(tracks: Pair<Track>, music: MusicBeats?) -> Bool {
+  if music is some(length) {
+    tracks.lead.steps.sum(step => step.move.beats) == length
+      and tracks.follow.steps.sum(step => step.move.beats) == length
+  }
+}
+
+pub fn approve(tracks: Pair<Track>, music: MusicBeats?) -> Approved {
+  spec is_sound = can_be_skated(tracks.lead.steps, tracks.follow.steps)
+  claim succeeds == (is_sound and ends_with_music(tracks, music))
   claim if succeeds { result.tracks == tracks }
 
-  if fault(tracks) is some(found) { fail found }
+  // The length is only blamed if nothing else is wrong.
+  claim (fails Fault.wrong_length) == (is_sound and not ends_with_music(tracks, music))
+
+  if fault(tracks, music) is some(found) { fail found }
   Approved { tracks }
 }

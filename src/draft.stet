@@ -4,6 +4,7 @@ import ./accents { Accents }
 import ./pair { Pair, Partner, each_partner }
 import ./pairing { Home }
 import ./phrase { Phrase, PhraseStep, PhraseStepId }
+import ./timing { MusicBeats }
 import ./track { Homes, Step, Track }
 
 part proofs/draft
@@ -18,6 +19,7 @@ pub type Draft {
   pub readonly sections: List<Section>,
   pub readonly tracks: Pair<Track>,
   pub accents: Accents = [],
+  pub music_beats: MusicBeats? = none,
 }
   claim @sections.sum(section => section.sizes.lead) == @tracks.lead.steps.size
   claim @sections.sum(section => section.sizes.follow) == @tracks.follow.steps.size
@@ -248,7 +250,9 @@ spec fn share_a_step(steps: [Step], others: [Step]) -> Bool {
 pub fn Draft.spliced(self, from: Size, to: Size, uses: [Use]) -> Draft {
   require from <= to <= @sections.size
 
-  claim if succeeds { result.accents == @accents }
+  claim if succeeds {
+    result.accents == @accents and result.music_beats == @music_beats
+  }
 
   // Neither partner's steps change outside the passage.
   claim if succeeds {
@@ -341,6 +345,7 @@ pub fn Draft.spliced(self, from: Size, to: Size, uses: [Use]) -> Draft {
       ),
     },
     accents: copy @accents,
+    music_beats: @music_beats,
   }
 
   prove every at, use in uses { spliced.has_use(from + at, use) } by {
@@ -401,6 +406,7 @@ spec fn Draft.is_updated(self, at: Int, before: Draft, edited: Phrase) -> Bool {
 // Returns this draft with the new steps of a phrase wherever it's used.
 pub fn Draft.with_phrase(self, phrase_id: Int, edited: Phrase) -> Draft {
   claim result.sections.size == @sections.size and result.accents == @accents
+  claim result.music_beats == @music_beats
 
   // Each use of the phrase gets its new steps, and keeps the feedback on those that stay. No other
   // section changes.

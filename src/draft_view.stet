@@ -13,7 +13,7 @@ import ./moves { Beats, Stance }
 import ./pair { Pair, each_partner }
 import ./relearn { Changes }
 import ./seams { Aspect }
-import ./timing { Timed }
+import ./timing { MusicBeats, Timed }
 import ./versions
 
 pub data DraftView is Json {
@@ -22,6 +22,7 @@ pub data DraftView is Json {
   name: Text,
   status: Status,
   beats: Pair<Beats>,
+  music_beats: MusicBeats?,
   sections: List<SectionView>,
   steps: Pair<List<Timed>>,
   breaks: List<Break>,
@@ -135,6 +136,7 @@ pub fn of(edit tx: Tx, coach: Coach, program: Program) -> DraftView {
     name: program.name,
     status: program.status,
     beats,
+    music_beats: draft.music_beats,
     sections: List.filled_by(draft.sections.size, at => section_view(draft, at, steps)),
     hold_clashes: holds.clashes(steps),
     accents: accents.check_all(draft.accents, steps),

@@ -48,11 +48,12 @@ pub fn revised(program: Program, take draft: Draft) -> Program {
       and result.revision == program.revision + 1
       and result.latest_version == program.latest_version
       and result.status
-        == if approved.can_be_skated(tracks.lead.steps, tracks.follow.steps) {
-          :ready
-        } else {
-          :unfinished
-        }
+        == if approved.can_be_skated(tracks.lead.steps, tracks.follow.steps)
+            and approved.ends_with_music(tracks, (old draft).music_beats) {
+              :ready
+            } else {
+              :unfinished
+            }
   }
 
   if draft == program.draft.value { return program }
@@ -63,7 +64,12 @@ pub fn revised(program: Program, take draft: Draft) -> Program {
     )
   }
 
-  status: Status = if approved.fault(draft.tracks) is none { :ready } else { :unfinished }
+  status: Status = if approved.fault(draft.tracks, draft.music_beats) is none {
+    :ready
+  } else {
+    :unfinished
+  }
+
   Program { ..program, revision: program.revision + 1, status, draft: json.AsText(draft) }
 }
 

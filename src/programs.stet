@@ -14,6 +14,7 @@ import ./library
 import ./names { Name }
 import ./pairing { Ambiguous }
 import ./quota
+import ./timing { MusicBeats }
 
 pub fn add_routes(edit router: http.Router<Text>) {
   router.change("POST /programs", add)
@@ -22,6 +23,7 @@ pub fn add_routes(edit router: http.Router<Text>) {
   router.change("POST /programs/:id/splices", splice)
   router.query("POST /programs/:id/splices/preview", preview_splice)
   router.change("PUT /programs/:id/accents", set_accents)
+  router.change("PUT /programs/:id/music", set_music)
 }
 
 data NewProgram is Json { name: Name }
@@ -113,6 +115,8 @@ fn with_accents(draft: Draft, marked: Accents) -> Draft {
     result.accents == marked and result.sections == draft.sections and result.tracks == draft.tracks
   }
 
+  claim if succeeds { result.music_beats == draft.music_beats }
+
   for at, accent in marked {
     // One that has lost its step can be sent back, so that the coach can mend them one at a time.
     is_known =
@@ -133,5 +137,19 @@ fn with_accents(draft: Draft, marked: Accents) -> Draft {
 fn set_accents(coach: Coach, edit tx: Tx, id: Int, new: NewAccents) -> DraftView {
   program = drafts.find_to_change(edit tx, coach, id, new.revision)
   saved = drafts.save(edit tx, coach, program, with_accents(program.draft.value, new.accents))
+  draft_view.of(edit tx, coach, saved)
+}
+
+// ## Music
+
+// `beats` may be null, which clears the music, but it can't be left out.
+data NewMusic is Json { revision: Int, beats: MusicBeats?? }
+
+fn set_music(coach: Coach, edit tx: Tx, id: Int, new: NewMusic) -> DraftView {
+  beats = error.check_field("beats", new.beats, "is needed")
+  program = drafts.find_to_change(edit tx, coach, id, new.revision)
+  var changed = program.draft.value
+  changed.music_beats = beats
+  saved = drafts.save(edit tx, coach, program, changed)
   draft_view.of(edit tx, coach, saved)
 }

@@ -4,6 +4,9 @@ import ./moves { Beats, Move }
 import ./pair { Pair }
 import ./track { Step, Track }
 
+// How long a program's music is.
+pub type MusicBeats = Beats where 0 < it <= 64_000
+
 pub fn total_beats(steps: [Step]) -> Beats { steps.sum(step => step.move.beats) }
 
 // A step, and the beat on which it starts.

@@ -69,20 +69,34 @@ fn refusal(fault: Fault) -> error.Error {
     :not_connected =>
       error.conflict("A step doesn't begin as the previous one ends.", code: "not_connected")
     :uneven_beats => error.conflict("The partners' total beats differ.", code: "uneven_beats")
+    :wrong_length => error.conflict("The draft isn't as long as its music.", code: "wrong_length")
   }
 }
 
 data Added is Json { number: Int }
 
 fn approve(coach: Coach, edit tx: Tx, id: Int, seen: Seen) -> Created<Added> {
+  // A program that has music is only approved at exactly that length.
+  claim if succeeds {
+    any drafts.find_to_change(_, _, found_id, _) returned found {
+      found_id == id
+        and approved.ends_with_music(found.draft.value.tracks, found.draft.value.music_beats)
+    }
+  }
+
   program = drafts.find_to_change(edit tx, coach, id, seen.revision)
   if program.status is :approved {
     fail error.conflict("This draft has been approved already.", code: "already_approved")
   }
 
   draft = program.draft.value
-  steps = approved.approve(draft.tracks) catch fault { fail refusal(fault) }
   earlier = program.latest_version else 0
+  steps = approved.approve(draft.tracks, draft.music_beats) catch fault {
+    // Every other refusal comes before this one.
+    if fault is :wrong_length { quota.check_room(:versions, earlier) }
+    fail refusal(fault)
+  }
+
   quota.check_room(:versions, earlier)
   number = earlier + 1
   tx.execute("""

@@ -42,6 +42,7 @@ fn set_up_coach(name: Str) -> Customer {
   _ = (coach.post("/phrases/{turn}/copies", named(name)), add_link(coach, "L>R:1"))
 
   program = add_program(coach, [turn, -turn])
+  _ = program.set_music("4")
   _ = (program.set_skaters(lead.id, follow.id), program.set_accents([(3, 2)]), program.approve())
   _ = (program.comment(coach, "lead", 1), program.comment(follow.client, "follow", 2))
   for skater in [lead, follow] {

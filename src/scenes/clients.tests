@@ -145,6 +145,11 @@ pub fn Program.set_mixed_accents(self, marks: [(Str, Int, Int)]) -> Reply {
   @coach.put("{@path}/accents", body.finish())
 }
 
+// `beats` is JSON, so that it can be null.
+pub fn Program.set_music(self, beats: Str) -> Reply {
+  @coach.put("{@path}/music", "\{\"revision\":{@draft().int_at("revision")},\"beats\":{beats}}")
+}
+
 // Returns one field of each item in a list, separated by spaces.
 pub fn column(reply: Reply, list: Str, field: Str) -> Text {
   List.filled_by(reply.int_at("{list}.size"), at => reply.text_at("{list}.{at}.{field}")).join(" ")

@@ -37,6 +37,7 @@ data Dance {
   notes: List<Note> = [],
   accents: List<Accent> = [],
   versions: List<Version> = [],
+  music: Int? = none,
 }
 
 data Model { coach: TestClient, phrases: List<Phrase>, dances: List<Dance>, tags: Int = 0 }
@@ -88,7 +89,10 @@ fn Model.breaks(self, dance: Dance) -> List<Int> {
 
 fn Model.is_sound(self, dance: Dance) -> Bool {
   totals = [0, 1].map(partner => @steps(dance, partner).sum(each => each.1.beats))
-  totals[0] > 0 and totals[0] == totals[1] and @breaks(dance).is_empty()
+  totals[0] > 0
+    and totals[0] == totals[1]
+    and @breaks(dance).is_empty()
+    and (dance.music is none or dance.music == totals[0])
 }
 
 fn starting_hold(step: Step) -> Text { ["reverse_kilian", "waltz", "kilian"][step.hold + 1] }
@@ -177,6 +181,8 @@ fn Model.compare(self, dance: Dance) {
   expect column(draft, "breaks", "at") == @breaks(dance).map(at => "{at}").join(" ")
   expect draft.json_at("hold_clashes") == clashes_json(steps)
   expect (draft.text_at("status") != "unfinished") == @is_sound(dance)
+  expect json.parse(draft.body).at("music_beats").opt_float()
+    == dance.music.map(beats => F64(beats))
   expect column(draft, "accents", "state") == accent_states(dance.accents, steps).join(" ")
 
   aside = dance.notes.filter(note => beat_of(steps, note.place) is none)
@@ -240,6 +246,7 @@ type Action =
   | rewrite(phrase: Pick, change: Edit)
   | comment(partner: Pick, step: Pick)
   | accent(partner: Pick, step: Pick)
+  | music(length: Pick?)
   | approve
   | learn(partner: Pick, version: Pick)
   | take_over(partner: Pick)
@@ -318,6 +325,10 @@ fn Model.act(edit self, which: Int, action: Action) {
       dance.accents.push(Accent { place: placed.place, beat: placed.beat, server_id })
       marks = dance.accents.map(each => (partners[each.place.partner], each.beat, each.server_id))
       expect dance.server.set_mixed_accents(marks).status() == 200
+    }
+    :music(length) => {
+      dance.music = length.map(pick => 2 + 2 * pick)
+      expect dance.server.set_music(json.encode(dance.music)).status() == 200
     }
     :approve => if dance.server.draft().text_at("status") != "approved" {
       expect dance.server.approve().status() == if @is_sound(dance) { 201 } else { 409 }
@@ -451,4 +462,25 @@ test "the server agrees with the model as uses of one phrase pass each other" {
   ]
 
   with_server(() => { _ = play(moves.map(action => (false, action))) })
+}
+
+// The first program takes 4 beats, and each phrase 2.
+test "the server agrees with the model as a draft meets and misses its music" {
+  changes: List<Action> = [
+    :music(2),
+    :approve,
+    :splice(0, false, 1, false),
+    :accent(1, 0),
+    :approve,
+    :rewrite(1, :lengthen(0)),
+    :rewrite(1, :lengthen(1)),
+    :crash,
+    :approve,
+    :music(none),
+    :approve,
+  ]
+
+  with_server(() => {
+    expect play(changes.map(action => (false, action))).dances[0].versions.size == 3
+  })
 }

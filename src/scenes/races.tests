@@ -130,3 +130,19 @@ test "of two requests for the last place under a limit, one is refused" {
     expect statuses.sorted() == [201, 409]
   })
 }
+
+test "an approval that races a change of music is never of the wrong length" {
+  head_start = each(-4..=4)
+  with_server(() => {
+    ann = add_coach("ann")
+    program = add_program(ann, [add_phrase(ann, "L>R:1")])
+    statuses = overlap(
+      head_start,
+      () => ann.post("{program.path}/versions", `{"revision":2}`),
+      () => ann.put("{program.path}/music", `{"revision":2,"beats":2}`),
+    )
+    expect statuses == [201, 200] or statuses == [409, 200]
+    expect program.draft().text_at("status") == "unfinished"
+    expect test_db.rows("select number from version").size == Int(statuses[0] == 201)
+  })
+}
