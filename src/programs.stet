@@ -1,17 +1,21 @@
 // The routes by which a coach builds a program.
 import error
+import format
 import json { Json }
 import server/db { Tx }
 import server/http { Created }
 import server/row
 import server/verbs { Verbs }
 import ./access { Coach }
-import ./accents { Accent, Accents }
+import ./accents { Accent, Accents, Beat }
 import ./draft { BadFrom, Draft, Use, max_sections }
 import ./draft_view { DraftView }
 import ./drafts { Program }
+import ./fits { Fit, SearchTooLarge }
 import ./library
+import ./moves { Beats }
 import ./names { Name }
+import ./pair { Pair }
 import ./pairing { Ambiguous }
 import ./quota
 import ./timing { MusicBeats }
@@ -24,6 +28,11 @@ pub fn add_routes(edit router: http.Router<Text>) {
   router.query("POST /programs/:id/splices/preview", preview_splice)
   router.change("PUT /programs/:id/accents", set_accents)
   router.change("PUT /programs/:id/music", set_music)
+
+  // The search runs beside the other requests, so it can have longer.
+  router.with(http.Options { cpu: 20s }, group => {
+    group.read("POST /programs/:id/splices/fits", list_fits)
+  })
 }
 
 data NewProgram is Json { name: Name }
@@ -57,7 +66,7 @@ type Insertion = List<Inserted> where it.size <= max_sections
 // Removes `remove` sections, starting with the one at `at`, and puts `insert` in their place.
 data Splice is Json { revision: Int, at: Size, remove: Size = 0, insert: Insertion = [] }
 
-fn spliced(edit tx: Tx, coach: Coach, draft: Draft, wanted: Splice) -> Draft {
+fn uses_in(edit tx: Tx, coach: Coach, draft: Draft, wanted: Splice) -> List<Use> {
   if wanted.at + wanted.remove > draft.sections.size {
     fail error.bad_request(
       "The draft has only {draft.sections.size} sections.",
@@ -71,6 +80,10 @@ fn spliced(edit tx: Tx, coach: Coach, draft: Draft, wanted: Splice) -> Draft {
     uses.push(Use { phrase_id, is_mirrored, phrase, from_section: from })
   }
 
+  uses
+}
+
+fn spliced(draft: Draft, wanted: Splice, uses: [Use]) -> Draft {
   draft.spliced(wanted.at, wanted.at + wanted.remove, uses) catch e {
     match e {
       BadFrom { at } => fail error.bad_request(
@@ -87,15 +100,69 @@ fn spliced(edit tx: Tx, coach: Coach, draft: Draft, wanted: Splice) -> Draft {
 
 fn splice(coach: Coach, edit tx: Tx, id: Int, wanted: Splice) -> DraftView {
   program = drafts.find_to_change(edit tx, coach, id, wanted.revision)
-  draft = spliced(edit tx, coach, program.draft.value, wanted)
+  uses = uses_in(edit tx, coach, program.draft.value, wanted)
+  draft = spliced(program.draft.value, wanted, uses)
   saved = drafts.save(edit tx, coach, program, draft)
   draft_view.of(edit tx, coach, saved)
 }
 
 fn preview_splice(coach: Coach, edit tx: Tx, id: Int, wanted: Splice) -> DraftView {
   program = drafts.find_to_change(edit tx, coach, id, wanted.revision)
-  draft = spliced(edit tx, coach, program.draft.value, wanted)
+  uses = uses_in(edit tx, coach, program.draft.value, wanted)
+  draft = spliced(program.draft.value, wanted, uses)
   draft_view.of(edit tx, coach, drafts.revised(program, draft))
+}
+
+// ## Links that fit
+
+data TimedSplice is Json {
+  splice: format.Flat<Splice>,
+  start_on: Beat? = none,
+  resume_on: Beat? = none,
+}
+
+data FitView is Json { splice: Splice, lost_accents: Int }
+data FitsView is Json { beats_to_fill: Pair<Beats>, fits: List<FitView> }
+
+fn fit_view(fit: Fit, asked: Splice) -> FitView {
+  insert = fit.uses.map(use => Inserted {
+    phrase_id: use.phrase_id,
+    is_mirrored: use.is_mirrored,
+    from: use.from_section,
+  })
+
+  FitView { splice: Splice { ..asked, insert }, lost_accents: fit.lost_accents }
+}
+
+fn list_fits(coach: Coach, request: http.Request, id: Int, sent: TimedSplice) -> FitsView {
+  (asked, start_on, resume_on) = (sent.splice.value, sent.start_on, sent.resume_on)
+
+  // The database's connection is given back before the search begins.
+  (draft, uses, links) = db.snapshot(tx => {
+    program = drafts.find_to_change(edit tx, coach, id, asked.revision)
+    found = uses_in(edit tx, coach, program.draft.value, asked)
+    _ = drafts.revised(program, spliced(program.draft.value, asked, found))  // as in a preview
+    (program.draft.value, found, library.links(edit tx, coach))
+  })
+
+  if start_on is not none and uses.is_empty() {
+    fail error.bad_request("`start_on` needs a phrase to insert.", code: "nothing_to_start")
+  }
+
+  wanted = fits.Wanted { from: asked.at, to: asked.at + asked.remove, uses, start_on, resume_on }
+  request.compute(() => {
+    fitting = fits.find(draft, wanted, links) catch SearchTooLarge {} {
+      fail error.conflict(
+        "Too many runs of links would leave it unclear which repeats stay. Change a shorter passage.",
+        code: "search_too_large",
+      )
+    }
+
+    FitsView {
+      beats_to_fill: fitting.beats_to_fill,
+      fits: fitting.fits.map(fit => fit_view(fit, asked)),
+    }
+  })
 }
 
 // ## Accents

@@ -50,6 +50,8 @@ fn set_up_coach(name: Str) -> Customer {
   }
 
   _ = coach.post("{program.path}/splices/preview", program.splice_json(1, 1, [turn], [1]))
+  timed = program.splice_json(1, 1, [turn], [1]).replace(`"at"`, `"start_on":4,"resume_on":6,"at"`)
+  _ = coach.post("{program.path}/splices/fits", timed)
   _ = program.splice(1, 1, [turn], [1])
 
   skaters = [lead.client, follow.client]

@@ -64,6 +64,7 @@ test "to all but its coach and its skaters, a program looks like one that was de
       splice = "\{\"revision\":{revision},\"at\":0}"
       requests.push(("POST", "/splices", splice))
       requests.push(("POST", "/splices/preview", splice))
+      requests.push(("POST", "/splices/fits", splice))
       requests.push(("PUT", "/accents", "\{\"revision\":{revision},\"accents\":[]}"))
       requests.push(("PUT", "/music", "\{\"revision\":{revision},\"beats\":2}"))
       requests.push(("POST", "/versions", "\{\"revision\":{revision}}"))
