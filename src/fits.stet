@@ -6,15 +6,16 @@ import ./accents { Beat }
 import ./draft { Draft, Use, max_sections, max_steps }
 import ./moves { Beats }
 import ./pair { Pair, Partner, each_partner }
-import ./phrase { Phrase }
-import ./runs { Gap, Middle, Run, Span, Stances }
+import ./phrase { PhraseStepId }
+import ./runs { Gap, Middle, Repeat, Run, Span, Stances }
 import ./seams { Link }
 import ./timing
 
 pub const max_fits = 5
 
-// How many runs may be spliced in before the search is given up.
-const max_tries = 100
+// These keep a search to a few seconds. Trying every pair in a full library takes a sixth of that
+// work, so they're only reached if links have steps that the removed passage repeats.
+const limits = runs.Limits { runs: 100, work: 100_000_000 }
 
 // A splice of `uses` in place of the sections in `from..to`, and the beats that it should land on.
 pub data Wanted {
@@ -82,13 +83,41 @@ fn gap_in(draft: Draft, unlinked: Draft, wanted: Wanted) -> Gap {
   }
 }
 
-fn span_of(link: Link) -> Span {
+// Counts each step that the passage has more than once, and that only a link could put back. A
+// section that's named, and the phrase that names it, are paired apart from the rest.
+fn removed_repeats(draft: Draft, wanted: Wanted, who: Partner) -> Map<PhraseStepId, Int> {
+  var counts = Map<PhraseStepId, Int>()
+  for at in wanted.from..wanted.to {
+    if wanted.uses.any(use => use.from_section == at) { continue }
+    for step in draft.tracks.of(who).steps[draft.start_of(at, who)..draft.start_of(at + 1, who)] {
+      counts.increment(step.source)
+    }
+  }
+
+  for use in wanted.uses {
+    if use.from_section is not none { continue }
+    for step in use.phrase.parts.of(who) { counts.swap_remove(step.id) }
+  }
+
+  counts.filter((_, count) => count > 1)
+}
+
+fn span_of(link: Link, removed: Pair<Map<PhraseStepId, Int>>) -> Span {
   parts = link.phrase.parts
+  var repeats = Set<Repeat>()
+  for partner in Partner.all {
+    for step in parts.of(partner) {
+      count = removed.of(partner).get(step.id) else continue
+      repeats.add(Repeat { partner, source: step.id, count })
+    }
+  }
+
   Span {
     start: parts.map(part => part[0].move.start),
     end: parts.map(part => part[part.size - 1].move.end),
     beats: link.beats,
     steps: parts.map(part => part.size),
+    repeats,
   }
 }
 
@@ -129,7 +158,8 @@ pub fn find(draft: Draft, wanted: Wanted, links: [Link]) -> Fitting {
     if stances_before(unlinked, at) != stances_at(unlinked, at) { return fitting }
   }
 
-  found = runs.find(gap, links.map(span_of), max_tries)
+  removed = each_partner(who => removed_repeats(draft, wanted, who))
+  found = runs.find(gap, links.map(link => span_of(link, removed)), limits)
   for run in found.runs {
     uses = with_links(wanted.uses, run, links)
 

@@ -3,6 +3,7 @@
 import random
 import ./accents { Accent }
 import ./moves { Move }
+import ./phrase { Phrase }
 import ./samples { phrase_of }
 
 data Entry { phrase: Phrase, is_link: Bool }
@@ -251,4 +252,22 @@ test "beats that are far in the future have no fits" {
   var question = replacing([entry(0, "B>B:1", "B>B:1")], [0], [0], each(1, last))
   question.wanted.start_on = each(1, last)
   expect question.compare() == 0
+}
+
+test "the many runs that would keep only some of a repeated link don't hide the fits after them" {
+  library = List.filled_by(20, id => entry(id, "B>B:1", "B>B:1"))
+  question = replacing(library, [0, 0, 0, 0, 1, 1, 1, 1], [], 4)
+  expect phrase_ids(question) == [[2, 2, 2], [2, 2, 3], [2, 2, 4], [2, 2, 5], [2, 2, 6]]
+}
+
+test "a step that's repeated only if a named section is counted can be put back once" {
+  library = [entry(0, "B>B:1", "B>B:1"), entry(1, "B>B:4", "B>B:4", false)]
+  var question = replacing(library, [0, 0], [1], 6)
+  expect phrase_ids(question) == []
+  question.wanted.uses[0].from_section = 1
+  expect phrase_ids(question) == [[1, 0], [0, 1]]
+}
+
+test "a link may add one more of a repeated step that the inserted phrases keep" {
+  expect phrase_ids(replacing([entry(0, "B>B:1", "B>B:1")], [0, 0], [0, 0], 4)) == [[0, 0, 0]]
 }

@@ -3,14 +3,25 @@
 // Only one start and one length will do for a run's last link, so that's looked up. A search for
 // three links then takes as long as trying each pair.
 import ./moves { Beats, Stance }
-import ./pair { Pair }
+import ./pair { Pair, Partner }
+import ./phrase { PhraseStepId }
 
 pub const max_links = 3
 
 pub type Stances = Pair<Stance>
 
+// A step that's removed `count` times over. Links may put back all of those or none, since a splice
+// is refused if only some would stay.
+pub data Repeat { partner: Partner, source: PhraseStepId, count: Int }
+
 // A link one way round, as far as the search is concerned.
-pub data Span { start: Stances, end: Stances, beats: Pair<Beats>, steps: Pair<Int> }
+pub data Span {
+  start: Stances,
+  end: Stances,
+  beats: Pair<Beats>,
+  steps: Pair<Int>,
+  repeats: Set<Repeat> = Set(),
+}
 
 // The inserted phrases, which links go before or after. `beats_before` is what those before must
 // take.
@@ -29,8 +40,11 @@ pub data Gap {
 // Each link is a position in the library. The first `before` of them go before the middle.
 pub data Run { links: List<Int>, before: Int }
 
+// A search is cut short once it has found this many runs, or looked at this many links and repeats.
+pub data Limits { runs: Int, work: Int }
+
 // The first runs, in order. If it's cut short, there may be more after them.
-pub data Found { runs: List<Run> = [], is_cut_short: Bool = false }
+pub data Found { runs: List<Run> = [], is_cut_short: Bool = false, work: Int = 0 }
 
 // How many links a run has, and how many of those go before the middle.
 data Shape { size: Int, before: Int }
@@ -112,7 +126,7 @@ data Search {
   library: [Span],
   everything: List<Int>,
   endings: EndingsByStart,
-  max_runs: Int,
+  limits: Limits,
 }
 
 // Returns the links that are worth trying after `done` others.
@@ -123,30 +137,46 @@ fn Search.candidates(self, done: Int, here: Progress) -> [Int] {
   if endings.shortest.any(steps => has_room(here.steps, steps)) { endings.links } else { [] }
 }
 
+// Whether each repeat that the `chosen` links put back can be put back in full.
+fn Search.can_keep_repeats(self, chosen: [Int], edit work: Int) -> Bool {
+  for link in chosen {
+    for repeat in @library[link].repeats {
+      work += 1
+      kept = chosen.count(other => @library[other].repeats.has(repeat))
+      if kept + @shape.size - chosen.size < repeat.count { return false }
+    }
+  }
+
+  true
+}
+
 // Adds the runs that begin with the `chosen` links.
 fn Search.extend(self, edit chosen: List<Int>, reached: Progress, edit found: Found) {
   if chosen.size == @shape.size {
-    if @gap.is_filled(@shape, reached) {
+    if @gap.is_filled(@shape, reached) and @can_keep_repeats(chosen, edit found.work) {
       found.runs.push(Run { links: chosen, before: @shape.before })
-      found.is_cut_short = found.runs.size >= @max_runs
     }
 
     return
   }
 
   here = @gap.past_middle(@shape, chosen.size, reached) else return
-  for link in @candidates(chosen.size, here) {
+  candidates = @candidates(chosen.size, here)
+  if candidates.is_empty() or not @can_keep_repeats(chosen, edit found.work) { return }
+  for link in candidates {
+    found.is_cut_short = found.runs.size >= @limits.runs or found.work >= @limits.work
+    if found.is_cut_short { return }
+    found.work += 1
     next = here.after(@library[link]) else continue
     chosen.push(link)
     @extend(edit chosen, next, edit found)
     _ = chosen.pop()
-    if found.is_cut_short { return }
   }
 }
 
-// Returns the first `max_runs` runs that fill the gap. Those with the fewest links come first, then
+// Returns the first runs that fill the gap. Those with the fewest links come first, then
 // those with the fewest before the middle, and then they're in the library's order, link by link.
-pub fn find(gap: Gap, library: [Span], max_runs: Int) -> Found {
+pub fn find(gap: Gap, library: [Span], limits: Limits) -> Found {
   start = Progress { stances: gap.start, beats: gap.beats, steps: gap.spare_steps }
   var found = Found {}, chosen = List<Int>()
   for size in 0..min(max_links, gap.spare_sections) + 1 {
@@ -154,7 +184,7 @@ pub fn find(gap: Gap, library: [Span], max_runs: Int) -> Found {
       shape = Shape { size, before }
       everything = List.filled_by(library.size, at => at)
       endings = endings_of(gap, shape, library)
-      search = Search { gap, shape, library, everything, endings, max_runs }
+      search = Search { gap, shape, library, everything, endings, limits }
       search.extend(edit chosen, start, edit found)
       if found.is_cut_short { return found }
     }

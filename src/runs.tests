@@ -23,7 +23,7 @@ fn gap_of(beats: Beats, middle: Middle? = none) -> Gap {
 
 // Each run's links, with a bar for the middle.
 fn shown(gap: Gap, library: [Span]) -> List<Text> {
-  found = find(gap, library, 100)
+  found = find(gap, library, Limits { runs: 100, work: 1000 })
   expect not found.is_cut_short
   found.runs.map(run => {
     links = run.links.map(link => "{link}")
@@ -59,7 +59,23 @@ test "a run has to fit in the sections and each partner's steps that are spare" 
   expect shown(Gap { ..gap_of(2), spare_sections: 1 }, library) == []
 }
 
-test "a search stops once it has enough, and says so" {
-  found = find(gap_of(2), [span("L>L:1"), span("L>L:1")], 3)
+test "a repeated step is put back in full or not at all, by any links that have it" {
+  twice = Repeat { partner: :follow, source: PhraseStepId(7), count: 2 }
+  library = [Span { ..span("L>L:1"), repeats: Set.of([twice]) }, span("L>L:1")]
+  expect shown(gap_of(2), library) == ["|00", "|11"]
+  expect shown(gap_of(3), library) == ["|000", "|001", "|010", "|100", "|111"]
+  expect shown(gap_of(2), [library[0], library[0]]) == ["|00", "|01", "|10", "|11"]
+}
+
+test "a search that's cut short says so, and has missed nothing up to there" {
+  (library, work) = ([span("L>L:1"), span("L>L:2"), span("L>L:1")], each(0..30))
+  all = find(gap_of(3), library, Limits { runs: 100, work: 1000 }).runs
+  found = find(gap_of(3), library, Limits { runs: 100, work })
+  expect found.work <= work and found.runs == all[..found.runs.size]
+  expect found.is_cut_short or found.runs == all
+}
+
+test "a search stops once it has enough" {
+  found = find(gap_of(2), [span("L>L:1"), span("L>L:1")], Limits { runs: 3, work: 1000 })
   expect found.is_cut_short and found.runs.map(run => run.links) == [[0, 0], [0, 1], [1, 0]]
 }

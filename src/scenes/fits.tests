@@ -3,7 +3,7 @@ import json
 import keys
 import server/scenarios { Reply, TestClient }
 import ./clients {
-  Program, add_coach, add_program, add_skater, column, fake_keys, phrase_json, with_server,
+  Program, add_coach, add_program, add_skater, column, fake_keys, named, phrase_json, with_server,
 }
 
 with scenarios
@@ -229,5 +229,30 @@ test "after an edit that misses the music, links at the end make up its length" 
     earlier = library.ask(program, 2, 0, "", `"resume_on":17`)
     expect library.shown(earlier) == ["S S'"] and column(earlier, "fits", "lost_accents") == "0"
     expect send_fit(program, at_end, 0).text_at("status") == "ready"
+  })
+}
+
+// [G, G, C] can become [C, C, C], but not [C, C] and another copy. That's only found by trying it.
+test "a search that tries too many ambiguous splices is refused, though it has found a fit" {
+  is_too_large = each(false, true)
+  with_server(() => {
+    var library = Library { coach: add_coach("ann") }
+    library.add("G", false, "Bh>Bh:1")
+    ann = library.coach
+    copied = ann.post("/phrases/{library.ids["G"]}/copies", named("C"))
+    library.ids["C"] = copied.int_at("id")
+    path = "/phrases/{library.ids["C"]}"
+    steps = ["lead", "follow"].map(who => "{copied.int_at("{who}.0.id")}=Bh>Bh:1")
+    _ = ann.put(path, phrase_json(`"revision":1,"is_link":true`, steps[0], steps[1]))
+    library.ids["D"] = ann.post("{path}/copies", named("D")).int_at("id")
+    for _ in 0..if is_too_large { 100 } else { 90 } { _ = ann.post("{path}/copies", named("more")) }
+
+    found = library.ask(library.program("G G C"), 0, 3, "")
+    if is_too_large {
+      expect found.status() == 409 and found.text_at("code") == "search_too_large"
+    } else {
+      expect found.int_at("fits.size") == 5
+      expect found.int_at("fits.1.splice.insert.1.phrase_id") == library.ids["D"]
+    }
   })
 }
