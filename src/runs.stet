@@ -6,6 +6,8 @@ import ./moves { Beats, Stance }
 import ./pair { Pair, Partner }
 import ./phrase { PhraseStepId }
 
+part proofs/runs
+
 pub const max_links = 3
 
 pub type Stances = Pair<Stance>
@@ -19,9 +21,9 @@ pub data Span {
   start: Stances,
   end: Stances,
   beats: Pair<Beats>,
-  steps: Pair<Int>,
+  steps: Pair<Size>,
   repeats: Set<Repeat> = Set(),
-}
+} where beats.lead >= 0 and beats.follow >= 0
 
 // The inserted phrases, which links go before or after. `beats_before` is what those before must
 // take.
@@ -33,8 +35,8 @@ pub data Gap {
   middle: Middle?,
   end: Stances?,
   beats: Pair<Beats>,
-  spare_sections: Int,
-  spare_steps: Pair<Int>,
+  spare_sections: Size,
+  spare_steps: Pair<Size>,
 }
 
 // Each link is a position in the library. The first `before` of them go before the middle.
@@ -46,15 +48,108 @@ pub data Limits { runs: Int, work: Int }
 // The first runs, in order. If it's cut short, there may be more after them.
 pub data Found { runs: List<Run> = [], is_cut_short: Bool = false, work: Int = 0 }
 
+// ## What's searched for
+
+spec fn are_in(links: [Int], library: [Span]) -> Bool {
+  every link in links { 0 <= link < library.size }
+}
+
+spec fn beats_in(links: [Int], library: [Span], who: Partner) -> Beats {
+  links.sum(link => if 0 <= link < library.size { library[link].beats.of(who) } else { 0 })
+}
+
+spec fn steps_in(links: [Int], library: [Span], who: Partner) -> Int {
+  links.sum(link => if 0 <= link < library.size { Int(library[link].steps.of(who)) } else { 0 })
+}
+
+// How the partners stand after the last of these links, or before the gap if there are none.
+spec fn Gap.end_of(self, links: [Int], library: [Span]) -> Stances? {
+  last = links.last() else return @start
+  if 0 <= last < library.size { library[last].end } else { none }
+}
+
+spec fn agree(end: Stances?, start: Stances?) -> Bool {
+  if end is some(ended) and start is some(started) { ended == started }
+}
+
+// Whether `start` can come next after the `earlier` links, by way of the middle if that goes there.
+spec fn Gap.leads_to(self, earlier: [Int], start: Stances?, before: Int, library: [Span]) -> Bool {
+  end = @end_of(earlier, library)
+  if @middle is some(middle) and earlier.size == before {
+    agree(end, middle.start)
+      and agree(middle.end, start)
+      and if middle.beats_before is some(beats) {
+        beats_in(earlier, library, :lead) == beats.lead
+          and beats_in(earlier, library, :follow) == beats.follow
+      }
+  } else {
+    agree(end, start)
+  }
+}
+
+// Whether each of these links begins as whatever is before it ends.
+spec fn Gap.connects(self, links: [Int], before: Int, library: [Span]) -> Bool {
+  are_in(links, library)
+    and every at, link in links { @leads_to(links[..at], library[link].start, before, library) }
+}
+
+spec fn copies_in(links: [Int], library: [Span], repeat: Repeat) -> Int {
+  links.count(link => 0 <= link < library.size and library[link].repeats.has(repeat))
+}
+
+// Whether each repeat that these links have is put back in full, or could be by `more` links.
+spec fn keeps_repeats(links: [Int], more: Int, library: [Span]) -> Bool {
+  are_in(links, library) and every link in links {
+    every repeat in library[link].repeats {
+      copies_in(links, library, repeat) + more >= repeat.count
+    }
+  }
+}
+
+pub spec fn Gap.is_filled_by(self, run: Run, library: [Span]) -> Bool {
+  0 <= run.before <= run.links.size <= min(3, @spare_sections)
+    and (@middle is not none or run.before == 0)
+    and @connects(run.links, run.before, library)
+    and @leads_to(run.links, @end, run.before, library)
+    and beats_in(run.links, library, :lead) == @beats.lead
+    and beats_in(run.links, library, :follow) == @beats.follow
+    and steps_in(run.links, library, :lead) <= @spare_steps.lead
+    and steps_in(run.links, library, :follow) <= @spare_steps.follow
+    and keeps_repeats(run.links, 0, library)
+}
+
+// The fewest links come first, then the fewest before the middle, and then the library's order.
+pub spec fn Run.comes_before(self, other: Run) -> Bool {
+  if @links.size != other.links.size { return @links.size < other.links.size }
+  if @before != other.before { return @before < other.before }
+  any at in 0..@links.size {
+    @links[..at] == other.links[..at] and @links[at] < other.links[at]
+  }
+}
+
+// Whether these runs all fill the gap and are in order, and any other that does comes after them.
+pub spec fn Gap.has_first(self, runs: [Run], library: [Span]) -> Bool {
+  (every at, run in runs {
+    @is_filled_by(run, library) and every earlier in 0..at { runs[earlier].comes_before(run) }
+  })
+    and every run: Run {
+      if @is_filled_by(run, library) and not runs.has(run) {
+        every listed in runs { listed.comes_before(run) }
+      }
+    }
+}
+
+// ## Following a run
+
 // How many links a run has, and how many of those go before the middle.
 data Shape { size: Int, before: Int }
 
 // How the partners stand partway through a run, and what's left for the rest of its links.
-data Progress { stances: Stances?, beats: Pair<Beats>, steps: Pair<Int> }
+data Progress { stances: Stances?, beats: Pair<Beats>, steps: Pair<Size> }
 
 fn meets(end: Stances?, start: Stances?) -> Bool { end is none or start is none or end == start }
 
-fn has_room(room: Pair<Int>, steps: Pair<Int>) -> Bool {
+fn has_room(room: Pair<Size>, steps: Pair<Size>) -> Bool {
   steps.lead <= room.lead and steps.follow <= room.follow
 }
 
@@ -64,6 +159,9 @@ fn minus(beats: Pair<Beats>, taken: Pair<Beats>) -> Pair<Beats> {
 
 // Returns none if the link doesn't connect, or is too long.
 fn Progress.after(self, link: Span) -> Progress? {
+  claim (result is not none) == can_follow(self, link)
+  claim if result is some(next) { is_after(next, self, link) }
+
   if link.beats.lead > @beats.lead or link.beats.follow > @beats.follow { return none }
   if not (meets(@stances, link.start) and has_room(@steps, link.steps)) { return none }
   Progress {
@@ -75,6 +173,8 @@ fn Progress.after(self, link: Span) -> Progress? {
 
 // Goes through the middle, if that comes after `done` links. Returns none if it can't start here.
 fn Gap.past_middle(self, shape: Shape, done: Int, reached: Progress) -> Progress? {
+  claim is_past_middle(self, shape, done, reached, result)
+
   middle = @middle else return reached
   if done != shape.before { return reached }
   if not meets(reached.stances, middle.start) { return none }
@@ -86,6 +186,8 @@ const no_beats = Pair<Beats> { lead: 0, follow: 0 }
 
 // Whether the gap is filled, once all the links have been skated.
 fn Gap.is_filled(self, shape: Shape, reached: Progress) -> Bool {
+  claim result == is_finished(self, shape, reached)
+
   @past_middle(shape, shape.size, reached) is some(last)
     and last.beats == no_beats
     and meets(last.stances, @end)
@@ -95,9 +197,14 @@ fn Gap.is_filled(self, shape: Shape, reached: Progress) -> Bool {
 
 // The links that can end a run, and have the same start and beats. Each has at least as many steps
 // as one of `shortest`, so a nearly full draft needn't try them all.
-data Endings { links: List<Int> = [], shortest: List<Pair<Int>> = [] }
+data Endings { links: List<Int> = [], shortest: List<Pair<Size>> = [] }
 
-fn Endings.add(edit self, at: Int, steps: Pair<Int>) {
+fn Endings.add(edit self, at: Int, steps: Pair<Size>) {
+  claim @links == old @links + [at] and @allows(steps)
+  claim every room: Pair<Size> {
+    if (old self).allows(room) { @allows(room) }
+  }
+
   @links.push(at)
   if @shortest.any(other => has_room(steps, other)) { return }
   @shortest.retain(other => not has_room(other, steps))
@@ -107,8 +214,12 @@ fn Endings.add(edit self, at: Int, steps: Pair<Int>) {
 type EndingsByStart = Map<(Stances, Pair<Beats>), Endings>
 
 fn endings_of(gap: Gap, shape: Shape, library: [Span]) -> EndingsByStart {
+  claim are_endings(result, gap, shape, library, library.size)
+
   var endings = EndingsByStart()
   for at, link in library {
+    invariant are_endings(endings, gap, shape, library, at)
+
     if gap.is_filled(shape, Progress { stances: link.end, beats: no_beats, steps: link.steps }) {
       endings.get_or_insert((link.start, link.beats), Endings {}).add(at, link.steps)
     }
@@ -131,6 +242,12 @@ data Search {
 
 // Returns the links that are worth trying after `done` others.
 fn Search.candidates(self, done: Int, here: Progress) -> [Int] {
+  proved require @is_ready()
+  claim rises_below(result, @library.size)
+  claim every at, link in @library {
+    if is_worth_trying(@gap, @shape, done, here, link) { result.has(at) }
+  }
+
   stances = here.stances else return @everything
   if done + 1 < @shape.size { return @everything }
   endings = @endings.get((stances, here.beats)) else return []
@@ -139,6 +256,9 @@ fn Search.candidates(self, done: Int, here: Progress) -> [Int] {
 
 // Whether each repeat that the `chosen` links put back can be put back in full.
 fn Search.can_keep_repeats(self, chosen: [Int], edit work: Int) -> Bool {
+  proved require are_in(chosen, @library)
+  claim result == keeps_repeats(chosen, @shape.size - chosen.size, @library)
+
   for link in chosen {
     for repeat in @library[link].repeats {
       work += 1
@@ -152,43 +272,122 @@ fn Search.can_keep_repeats(self, chosen: [Int], edit work: Int) -> Bool {
 
 // Adds the runs that begin with the `chosen` links.
 fn Search.extend(self, edit chosen: List<Int>, reached: Progress, edit found: Found) {
+  spec prefix = old chosen
+  proved require @is_ready() and @has_reached(chosen, reached)
+  proved require not found.is_cut_short and @has_listed(found.runs, chosen, 0)
+  claim chosen == prefix
+  claim if found.is_cut_short {
+    @gap.has_first(found.runs, @library)
+  } else {
+    @has_listed(found.runs, prefix, @library.size + 1)
+  }
+
+  claim terminates
+  decreases @shape.size - chosen.size
+
   if chosen.size == @shape.size {
+    spec earlier = found.runs
+    spec run = Run { links: chosen, before: @shape.before }
+    proof last_link(self, run, reached)
     if @gap.is_filled(@shape, reached) and @can_keep_repeats(chosen, edit found.work) {
       found.runs.push(Run { links: chosen, before: @shape.before })
     }
 
+    proof list_one(self, run, earlier, found.runs)
     return
   }
 
-  here = @gap.past_middle(@shape, chosen.size, reached) else return
+  here = @gap.past_middle(@shape, chosen.size, reached) else {
+    proof skip_links(self, prefix, reached, none, found.runs, 0, @library.size + 1)
+    return
+  }
+
   candidates = @candidates(chosen.size, here)
-  if candidates.is_empty() or not @can_keep_repeats(chosen, edit found.work) { return }
-  for link in candidates {
-    found.is_cut_short = found.runs.size >= @limits.runs or found.work >= @limits.work
-    if found.is_cut_short { return }
+  if candidates.is_empty() or not @can_keep_repeats(chosen, edit found.work) {
+    proof skip_links(self, prefix, reached, here, found.runs, 0, @library.size + 1)
+    return
+  }
+
+  for done, link in candidates {
+    invariant chosen == prefix and not found.is_cut_short
+    invariant @has_listed(found.runs, prefix, next_after(candidates, done))
+
+    proof skip_links(self, prefix, reached, here, found.runs, next_after(candidates, done), link)
+    if found.runs.size >= @limits.runs or found.work >= @limits.work {
+      proof listed_are_first(@gap, @library, found.runs, mark(@shape, prefix, link))
+      found.is_cut_short = true
+      return
+    }
+
     found.work += 1
-    next = here.after(@library[link]) else continue
+    next = here.after(@library[link]) else {
+      proof skip_links(self, prefix, reached, here, found.runs, link, link + 1)
+      continue
+    }
+
     chosen.push(link)
+    proof enter(self, prefix, reached, here, link, next, found.runs)
+
+    // allow(deep-input): A run has at most three links.
     @extend(edit chosen, next, edit found)
     _ = chosen.pop()
+    if found.is_cut_short { return }
+    proof leave(self, prefix, link, found.runs)
   }
+
+  proof skip_links(
+    self,
+    prefix,
+    reached,
+    here,
+    found.runs,
+    next_after(candidates, candidates.size),
+    @library.size + 1,
+  )
 }
 
-// Returns the first runs that fill the gap. Those with the fewest links come first, then
-// those with the fewest before the middle, and then they're in the library's order, link by link.
+// Returns the first runs that fill the gap.
 pub fn find(gap: Gap, library: [Span], limits: Limits) -> Found {
+  claim gap.has_first(result.runs, library)
+  claim result.is_cut_short or every run: Run {
+    if gap.is_filled_by(run, library) { result.runs.has(run) }
+  }
+
   start = Progress { stances: gap.start, beats: gap.beats, steps: gap.spare_steps }
   var found = Found {}, chosen = List<Int>()
+  proof none_listed(gap, library)
   for size in 0..min(max_links, gap.spare_sections) + 1 {
-    for before in 0..if gap.middle is none { 1 } else { size + 1 } {
+    invariant chosen.is_empty() and not found.is_cut_short
+    invariant lists_up_to(gap, library, found.runs, shape_mark(size, 0))
+
+    places = if gap.middle is none { 1 } else { size + 1 }
+    for before in 0..places {
+      invariant chosen.is_empty() and not found.is_cut_short
+      invariant lists_up_to(gap, library, found.runs, shape_mark(size, before))
+
       shape = Shape { size, before }
       everything = List.filled_by(library.size, at => at)
       endings = endings_of(gap, shape, library)
       search = Search { gap, shape, library, everything, endings, limits }
       search.extend(edit chosen, start, edit found)
       if found.is_cut_short { return found }
+      proof skip(
+        gap,
+        library,
+        found.runs,
+        mark(shape, [], library.size + 1),
+        shape_mark(size, before + 1),
+      )
     }
+
+    proof skip(gap, library, found.runs, shape_mark(size, places), shape_mark(size + 1, 0))
   }
 
+  proof listed_are_first(
+    gap,
+    library,
+    found.runs,
+    shape_mark(min(max_links, gap.spare_sections) + 1, 0),
+  )
   found
 }

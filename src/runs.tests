@@ -4,7 +4,7 @@ fn both<T: Copy>(value: T) -> Pair<T> { Pair { lead: value, follow: value } }
 
 fn on(foot: Str) -> Stances { both(samples.stance(foot)) }
 
-fn span(text: Str, steps: Pair<Int> = both(1)) -> Span {
+fn span(text: Str, steps: Pair<Size> = both(1)) -> Span {
   move = samples.move(text)
   Span { start: both(move.start), end: both(move.end), beats: both<Beats>(move.beats), steps }
 }
