@@ -10,6 +10,9 @@ import ./phrase { PhraseStepId }
 import ./runs { Gap, Middle, Repeat, Run, Span, Stances }
 import ./seams { Link }
 import ./timing
+import ./track { Step }
+
+part proofs/fits
 
 pub const max_fits = 5
 
@@ -33,8 +36,69 @@ pub data Fitting { beats_to_fill: Pair<Beats>, fits: List<Fit> }
 
 pub data SearchTooLarge {}
 
+// ## What a fit has to do
+
+// The beat on which a step starts, by its position.
+spec fn step_beat(steps: [Step], at: Int) -> Beats {
+  if 0 <= at <= steps.size { 1 + steps[..at].sum(step => step.move.beats) } else { 0 }
+}
+
+// Whether the new passage, and the sections on each side, connect for that partner.
+spec fn connects(after: Draft, wanted: Wanted, fit: Fit, who: Partner) -> Bool {
+  steps = after.tracks.of(who).steps
+  first = after.steps_before(wanted.from, who)
+  next = after.steps_before(wanted.from + fit.uses.size, who)
+  every at in 1..steps.size {
+    if first <= at <= next { steps[at].move.start == steps[at - 1].move.end }
+  }
+}
+
+spec fn lands(after: Draft, draft: Draft, wanted: Wanted, fit: Fit, who: Partner) -> Bool {
+  (then, now) = (draft.tracks.of(who).steps, after.tracks.of(who).steps)
+  first = after.steps_before(wanted.from + fit.links_before, who)
+  next = after.steps_before(wanted.from + fit.uses.size, who)
+  (if wanted.start_on is some(beat) { step_beat(now, first) == beat })
+    and if wanted.resume_on is some(beat) {
+      step_beat(now, next) == beat
+    } else if wanted.to == draft.sections.size and draft.music_beats is some(length) {
+      now.sum(step => step.move.beats) == length
+    } else {
+      step_beat(now, next) == step_beat(then, draft.steps_before(wanted.to, who))
+    }
+}
+
+// Whether that partner's steps after the passage are the same ones, on the same beats.
+spec fn keeps_later_beats(after: Draft, draft: Draft, to: Int, who: Partner) -> Bool {
+  (then, now) = (draft.tracks.of(who).steps, after.tracks.of(who).steps)
+  every at in draft.steps_before(to, who)..then.size {
+    moved = at - then.size + now.size
+    moved >= 0 and now[moved] == then[at] and step_beat(now, moved) == step_beat(then, at)
+  }
+}
+
+// `outcome` is the draft once the fit has been spliced in, or none if that's refused.
+spec fn is_sound(outcome: Draft?, draft: Draft, wanted: Wanted, fit: Fit) -> Bool {
+  opaque
+
+  outcome is some(after) and not after.is_too_long() and every who: Partner {
+    connects(after, wanted, fit, who)
+      and lands(after, draft, wanted, fit, who)
+      and if wanted.resume_on is none { keeps_later_beats(after, draft, wanted.to, who) }
+  }
+}
+
+// Whether the fit has the wanted phrases, in one piece, and no more than three others.
+spec fn adds_links(fit: Fit, wanted: Wanted) -> Bool {
+  fit.links_before + wanted.uses.size <= fit.uses.size <= wanted.uses.size + 3
+    and fit.uses[fit.links_before..fit.links_before + wanted.uses.size] == wanted.uses
+}
+
+// ## Timing
+
 // The beat on which that partner starts a section, or would start one after the last.
 fn beat_of(draft: Draft, section: Size, who: Partner) -> Beats {
+  claim result == step_beat(draft.tracks.of(who).steps, draft.steps_before(section, who))
+
   1 + timing.total_beats(draft.tracks.of(who).steps[..draft.start_of(section, who)])
 }
 
@@ -133,23 +197,71 @@ fn with_links(uses: [Use], run: Run, links: [Link]) -> List<Use> {
   added[..run.before] + uses + added[run.before..]
 }
 
-// Returns none if the splice would be refused.
-fn try_splice(draft: Draft, wanted: Wanted, take uses: List<Use>, links_before: Size) -> Fit? {
+// The search only saw each link's ends and total beats, so this looks at the steps themselves.
+fn is_as_wanted(after: Draft, draft: Draft, wanted: Wanted, fit: Fit, who: Partner) -> Bool {
+  proved require after.sections.size
+    == draft.sections.size - (wanted.to - wanted.from) + fit.uses.size
+  claim if result {
+    connects(after, wanted, fit, who) and lands(after, draft, wanted, fit, who)
+  }
+
+  steps = after.tracks.of(who).steps
+  next = wanted.from + fit.uses.size
+  for at in max(after.start_of(wanted.from, who), 1)..min(
+    after.start_of(next, who) + 1,
+    steps.size,
+  ) {
+    if steps[at - 1].move.end != steps[at].move.start { return false }
+  }
+
+  starts_on = beat_of(after, wanted.from + fit.links_before, who)
+  (wanted.start_on is none or wanted.start_on == starts_on)
+    and beat_of(after, next, who) == resume_beat(draft, wanted, who)
+}
+
+// Returns the draft with `uses` in place of the passage, or none if that would be refused.
+fn spliced(draft: Draft, wanted: Wanted, uses: [Use]) -> Draft? {
   after = draft.spliced(wanted.from, wanted.to, uses) catch _ { return none }
-  if after.is_too_long() { return none }
+  if after.is_too_long() { none } else { after }
+}
+
+fn try_splice(draft: Draft, wanted: Wanted, uses: [Use], links_before: Size) -> Fit? {
+  require wanted.from <= wanted.to <= draft.sections.size
+  claim if result is some(fit) {
+    fit.uses == uses
+      and fit.links_before == links_before
+      and is_sound(spliced(draft, wanted, fit.uses), draft, wanted, fit)
+  }
+
+  after = try spliced(draft, wanted, uses)
   checked = accents.check_all(after.accents, timing.both_timed(after.tracks))
-  Fit { uses, links_before, lost_accents: checked.count(each => each.state is not :on_its_step) }
+  lost_accents = checked.count(each => each.state is not :on_its_step)
+  fit = Fit { uses: copy uses, links_before, lost_accents }
+  if not (is_as_wanted(after, draft, wanted, fit, :lead)
+      and is_as_wanted(after, draft, wanted, fit, :follow)) {
+    panic("the search only finds runs that connect and land on their beats")
+  }
+
+  proof later_steps_stay(after, draft, wanted, fit, :lead)
+  proof later_steps_stay(after, draft, wanted, fit, :follow)
+  fit
 }
 
 // Returns the first fits. `links` are in order of id, with each as written before its mirror image.
 // The splice has to be one that's accepted as it is.
 pub fn find(draft: Draft, wanted: Wanted, links: [Link]) -> Fitting {
   require wanted.from <= wanted.to <= draft.sections.size
-
-  unlinked = draft.spliced(wanted.from, wanted.to, wanted.uses) catch _ {
-    panic("the splice has been previewed")
+  claim if succeeds { result.fits.size <= 5 }
+  claim if succeeds {
+    every fit in result.fits {
+      adds_links(fit, wanted)
+        and if spliced(draft, wanted, fit.uses) returns after {
+          is_sound(after, draft, wanted, fit)
+        }
+    }
   }
 
+  unlinked = spliced(draft, wanted, wanted.uses) else panic("the splice has been previewed")
   gap = gap_in(draft, unlinked, wanted)
   var fitting = Fitting { beats_to_fill: gap.beats, fits: [] }
 
@@ -161,6 +273,14 @@ pub fn find(draft: Draft, wanted: Wanted, links: [Link]) -> Fitting {
   removed = each_partner(who => removed_repeats(draft, wanted, who))
   found = runs.find(gap, links.map(link => span_of(link, removed)), limits)
   for run in found.runs {
+    invariant fitting.fits.size < max_fits
+    invariant every fit in fitting.fits {
+      adds_links(fit, wanted)
+        and if spliced(draft, wanted, fit.uses) returns after {
+          is_sound(after, draft, wanted, fit)
+        }
+    }
+
     uses = with_links(wanted.uses, run, links)
 
     // If an inserted phrase is a link too, two runs can make the same splice.
