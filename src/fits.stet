@@ -207,10 +207,8 @@ fn is_as_wanted(after: Draft, draft: Draft, wanted: Wanted, fit: Fit, who: Partn
 
   steps = after.tracks.of(who).steps
   next = wanted.from + fit.uses.size
-  for at in max(after.start_of(wanted.from, who), 1)..min(
-    after.start_of(next, who) + 1,
-    steps.size,
-  ) {
+  (first, end) = (after.start_of(wanted.from, who), after.start_of(next, who))
+  for at in max(first, 1)..min(end + 1, steps.size) {
     if steps[at - 1].move.end != steps[at].move.start { return false }
   }
 
