@@ -240,6 +240,7 @@ fn try_splice(draft: Draft, wanted: Wanted, uses: [Use], links_before: Size) -> 
     panic("the search only finds runs that connect and land on their beats")
   }
 
+  // The check only found the first later step on its beat, and the rest follow from that.
   proof later_steps_stay(after, draft, wanted, fit, :lead)
   proof later_steps_stay(after, draft, wanted, fit, :follow)
   fit

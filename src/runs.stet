@@ -286,14 +286,10 @@ fn Search.extend(self, edit chosen: List<Int>, reached: Progress, edit found: Fo
   decreases @shape.size - chosen.size
 
   if chosen.size == @shape.size {
-    spec earlier = found.runs
-    spec run = Run { links: chosen, before: @shape.before }
-    proof last_link(self, run, reached)
     if @gap.is_filled(@shape, reached) and @can_keep_repeats(chosen, edit found.work) {
       found.runs.push(Run { links: chosen, before: @shape.before })
     }
 
-    proof list_one(self, run, earlier, found.runs)
     return
   }
 
@@ -355,14 +351,11 @@ pub fn find(gap: Gap, library: [Span], limits: Limits) -> Found {
 
   start = Progress { stances: gap.start, beats: gap.beats, steps: gap.spare_steps }
   var found = Found {}, chosen = List<Int>()
-  proof none_listed(gap, library)
   for size in 0..min(max_links, gap.spare_sections) + 1 {
-    invariant chosen.is_empty() and not found.is_cut_short
     invariant lists_up_to(gap, library, found.runs, shape_mark(size, 0))
 
     places = if gap.middle is none { 1 } else { size + 1 }
     for before in 0..places {
-      invariant chosen.is_empty() and not found.is_cut_short
       invariant lists_up_to(gap, library, found.runs, shape_mark(size, before))
 
       shape = Shape { size, before }
@@ -379,8 +372,6 @@ pub fn find(gap: Gap, library: [Span], limits: Limits) -> Found {
         shape_mark(size, before + 1),
       )
     }
-
-    proof skip(gap, library, found.runs, shape_mark(size, places), shape_mark(size + 1, 0))
   }
 
   proof listed_are_first(

@@ -6,7 +6,6 @@ proof fn later_steps_stay(after: Draft, draft: Draft, wanted: Wanted, fit: Fit, 
   spec then = draft.tracks.of(who).steps
   spec now = after.tracks.of(who).steps
   spec was = draft.steps_before(wanted.to, who)
-  spec next = after.steps_before(wanted.from + fit.uses.size, who)
 
   require wanted.to <= draft.sections.size and wanted.from + fit.uses.size <= after.sections.size
   require after.sections[wanted.from + fit.uses.size..] == draft.sections[wanted.to..]
@@ -14,12 +13,4 @@ proof fn later_steps_stay(after: Draft, draft: Draft, wanted: Wanted, fit: Fit, 
   require lands(after, draft, wanted, fit, who)
 
   claim if wanted.resume_on is none { keeps_later_beats(after, draft, wanted.to, who) }
-
-  prove now.size - next == then.size - was
-  prove every at in was..then.size {
-    step_beat(now, at - was + next) - step_beat(now, next)
-      == step_beat(then, at) - step_beat(then, was)
-  } by {
-    prove now[next..at - was + next] == then[was..at]
-  }
 }

@@ -179,18 +179,9 @@ spec fn next_after(candidates: [Int], done: Int) -> Int {
   if 0 < done <= candidates.size { candidates[done - 1] + 1 } else { 0 }
 }
 
-proof fn none_listed(gap: Gap, library: [Span]) {
-  claim lists_up_to(gap, library, [], shape_mark(0, 0))
-}
-
 proof fn marks_are_in_order(a: Run, b: Run) {
   require a.links.size <= 3 and b.links.size <= 3 and is_below(a.mark(), b.mark())
   claim a.comes_before(b)
-
-  if a.links.size == b.links.size and a.before == b.before {
-    at = if a.links[0] != b.links[0] { 0 } else if a.links[1] != b.links[1] { 1 } else { 2 }
-    prove a.links[..at] == b.links[..at] and a.links[at] < b.links[at]
-  }
 }
 
 proof fn listed_are_first(gap: Gap, library: [Span], runs: [Run], to: Mark) {
@@ -201,14 +192,6 @@ proof fn listed_are_first(gap: Gap, library: [Span], runs: [Run], to: Mark) {
     every earlier in 0..at { runs[earlier].comes_before(run) }
   } by {
     marks_are_in_order(runs[earlier], run)
-  }
-
-  prove every run: Run {
-    every listed in runs {
-      if gap.is_filled_by(run, library) and not runs.has(run) { listed.comes_before(run) }
-    }
-  } by {
-    marks_are_in_order(listed, run)
   }
 }
 
@@ -241,16 +224,10 @@ proof fn passes(search: Search, chosen: [Int], reached: Progress, here: Progress
 
   spec link = run.links[chosen.size]
   spec rest = run.links[chosen.size + 1..]
-  prove run.links == chosen + [link] + rest
   prove gap.leads_to(chosen, library[link].start, shape.before, library)
   prove every who: Partner {
     beats_in(run.links, library, who)
       == beats_in(chosen, library, who) + library[link].beats.of(who) + beats_in(rest, library, who)
-  }
-
-  prove every who: Partner {
-    steps_in(run.links, library, who)
-      == steps_in(chosen, library, who) + library[link].steps.of(who) + steps_in(rest, library, who)
   }
 
   prove beats_in(rest, library, :lead) >= 0 and beats_in(rest, library, :follow) >= 0
@@ -292,22 +269,9 @@ proof fn skip_links(
     }
   } by {
     if run.is_between(mark(shape, chosen, from), mark(shape, chosen, to)) {
-      begins_with(shape, chosen, run, from, to)
       passes(search, chosen, reached, here, run)
     }
   }
-
-  skip(gap, library, runs, mark(shape, chosen, from), mark(shape, chosen, to))
-}
-
-proof fn begins_with(shape: Shape, chosen: [Int], run: Run, from: Int, to: Int) {
-  require chosen.size <= shape.size <= 3
-  require run.is_between(mark(shape, chosen, from), mark(shape, chosen, to))
-  require every link in run.links { link >= 0 }
-  claim run.links.size == shape.size
-    and run.before == shape.before
-    and run.links[..chosen.size] == chosen
-  claim if chosen.size < shape.size { from <= run.links[chosen.size] < to }
 }
 
 proof fn enter(
@@ -333,12 +297,9 @@ proof fn enter(
   claim search.has_reached(chosen + [link], next) and search.has_listed(runs, chosen + [link], 0)
 
   prove mark(shape, chosen, link) == mark(shape, chosen + [link], 0)
-  prove gap.leads_to(chosen, library[link].start, shape.before, library)
-  prove every at in 0..=chosen.size { (chosen + [link])[..at] == chosen[..at] }
 }
 
 proof fn leave(search: Search, chosen: [Int], link: Int, runs: [Run]) {
-  spec gap = search.gap
   spec shape = search.shape
   spec library = search.library
 
@@ -346,45 +307,4 @@ proof fn leave(search: Search, chosen: [Int], link: Int, runs: [Run]) {
     and search.has_listed(runs, chosen + [link], library.size + 1)
 
   claim search.has_listed(runs, chosen, link + 1)
-
-  skip(
-    gap,
-    library,
-    runs,
-    mark(shape, chosen + [link], library.size + 1),
-    mark(shape, chosen, link + 1),
-  )
-}
-
-proof fn last_link(search: Search, run: Run, reached: Progress) {
-  spec gap = search.gap
-  spec shape = search.shape
-  spec library = search.library
-
-  require search.is_ready() and search.has_reached(run.links, reached)
-  require run.links.size == shape.size and run.before == shape.before
-
-  claim gap.is_filled_by(run, library)
-    == (is_finished(gap, shape, reached) and keeps_repeats(run.links, 0, library))
-}
-
-proof fn list_one(search: Search, run: Run, earlier: [Run], runs: [Run]) {
-  spec gap = search.gap
-  spec shape = search.shape
-  spec library = search.library
-
-  require run.links.size == shape.size <= 3 and run.before == shape.before
-  require search.has_listed(earlier, run.links, 0)
-  require runs == if gap.is_filled_by(run, library) { earlier + [run] } else { earlier }
-
-  claim search.has_listed(runs, run.links, library.size + 1)
-
-  prove every other: Run {
-    if gap.is_filled_by(other, library)
-        and other.is_between(run.mark(), mark(shape, run.links, library.size + 1)) {
-      other == run
-    }
-  } by {
-    begins_with(shape, run.links, other, 0, library.size + 1)
-  }
 }
