@@ -105,6 +105,13 @@ def exercise():
     assert len(call(lead["token"], "GET", f"{path}/versions/2")["steps"]["follow"]) == 1000
     feedback = call(follow["token"], "GET", f"{path}/feedback?limit=100")["items"]
     assert [each["state"] for each in feedback] == ["set_aside"] * 100
+
+    # The draft now takes 63,000 beats.
+    for revision, beats, status in (7, 64000, "unfinished"), (8, 63000, "ready"):
+        timed = call(coach, "PUT", f"{path}/music", {"revision": revision, "beats": beats})
+        assert (timed["music_beats"], timed["status"]) == (beats, status)
+    whole = {"revision": 9, "at": 0, "remove": 200, "insert": backward}
+    assert len(call(coach, "POST", f"{path}/splices/fits", whole)["fits"]) == 1
     call(coach, "DELETE", path)
 
 
