@@ -1,8 +1,9 @@
 # Notes
 
 ## Open questions about the spec
-- If an inserted phrase is itself a link, adding that link before it or after it can make the very
-  same splice. Is that one fit or two? For now it's one, listed in the earlier of its places.
+- What should mirroring do to a side with a stray capital, such as "LEft" or "rightWard"? The ticket
+  makes "LEft" into "Right", but that mirrors back as "Left", which breaks rule 2. For now the rule
+  wins: such a word is left as it is, so it names the wrong side until the coach retypes it.
 
 ## Rules that must always hold
 1. In an approved program, both partners have the same total beats, and each step begins as the
@@ -21,12 +22,22 @@
 10. A fit, sent before anything else changes, is accepted, connects for both partners, and lands on
     the beats asked for. Without `resume_on`, every step after the passage keeps its beat.
 11. No fit is missed, unless five come before it.
+12. Mirroring changes nothing in a step's name but its sides.
+13. An approved version keeps the names that it was approved with.
 
 ## Other rules
 - A phrase needs a step for each partner, and its own steps must connect. Its partners' beats may differ.
 - A step's beats are above 0 and at most 64, with up to two decimal places.
-- Mirroring swaps left and right in the foot, the direction and the hold. It leaves names alone, so
-  a step is best named without a side.
+- Mirroring swaps left and right in a step's foot, direction, hold and name. It goes by the name
+  alone, whichever foot the step is on, and changes no other name and no feedback.
+- A word of a name is a whole run of the letters A to Z, in either case. "left" and "right" swap, as
+  do "leftward" and "rightward", if they're in lower case, in capitals or have just a capital first
+  letter, and they keep that form. An edge code swaps its L or R. It's all capitals: L or R, then F
+  or B, then any number of O and I, or none.
+- Mirroring can take a step's name past 100 characters, since "right" is longer than "left". An edit
+  may send such a name back, if one of that partner's steps in the phrase has it already.
+- A mirrored section that was saved before names were mirrored keeps its names until it's next
+  spliced in, or its phrase is next edited or mirrored.
 - A passage is a run of whole phrases. To change part of one in a single program, the coach copies
   it, edits the copy and splices that in. The steps that the copy keeps are still the same steps.
 - A section that's named by a `from`, and the phrase that names it, take no part in the next two
@@ -41,6 +52,8 @@
 - A link is a single phrase marked `is_link`, as written or mirrored. At a break, those that leave
   the partners' total beats closest are offered first, and then the shortest. They're offered there
   even if the draft is too long to take one.
+- A link counts both ways round, at a break and in a fit, if mirroring changes anything in its steps,
+  even just a name.
 - A draft is `unfinished` if it can't be approved, `ready` if it can, and `approved` until it next
   changes. A change to its accents or its music counts.
 - Only an approval is refused for missing the music's length, and `wrong_length` comes after every
@@ -49,6 +62,7 @@
 - A search for fits gets its preview's refusal ahead of the 400 for a `start_on` with nothing inserted.
 - Inserted phrases that don't connect with each other have no fits. Neither that nor `start_on`
   changes `beats_to_fill`, which is for the links on both sides together.
+- Two runs of links that make the very same splice are one fit, in the earlier place.
 - A fit's `lost_accents` includes those that were lost already.
 - An accent is meant for the start of a step. A lost accent doesn't stop an approval.
 - Holds are compared once on each beat on which either partner starts a step. A partner who starts
