@@ -86,6 +86,18 @@ fn show(coach: Coach, edit tx: Tx, id: Int) -> PhraseView {
 data SentStep is Json { id: PhraseStepId? = none, move: Move }
 type SentPart = List<SentStep> where 1 <= it.size <= max_phrase_steps
 
+// A name that mirroring has made too long can be sent back, so that its phrase can still be edited.
+fn check_names(partner: Partner, sent: SentPart, known: [PhraseStep]) {
+  for at, step in sent {
+    if Name.of(step.move.name) is none and not known.any(each => each.move.name == step.move.name) {
+      fail error.with_field(
+        error.bad_request("must have 1 to 100 characters"),
+        "{partner}[{at}].move.name",
+      )
+    }
+  }
+}
+
 // `known` are the steps that this partner had before, which alone may be named by their ids.
 fn accept_part(edit tx: Tx, partner: Partner, sent: SentPart, known: [PhraseStep]) -> Part {
   claim if succeeds { result.size == sent.size and phrase.connects(result) }
@@ -104,6 +116,7 @@ fn accept_part(edit tx: Tx, partner: Partner, sent: SentPart, known: [PhraseStep
     }
   }
 
+  check_names(partner, sent, known)
   fresh =
     tx.execute_all<Int>("select nextval('phrase_step_id') from generate_series(1, {sent.size})")
   var steps = List<PhraseStep>()

@@ -1,6 +1,7 @@
 // What one partner skates in one step, and its mirror image.
 import json { Json }
-import ./names { Name }
+import ./names { StepName }
+import ./sides
 
 pub type Foot = left | right | both
 
@@ -26,7 +27,7 @@ pub data Stance is Json { foot: Foot, direction: Direction, hold: Hold }
 pub type Beats = Decimal(2)
 pub type Length = Beats where 0 < it <= 64
 
-pub data Move { name: Name, start: Stance, end: Stance, beats: Length }
+pub data Move { name: StepName, start: Stance, end: Stance, beats: Length }
 pub Move is Json { is_saved = true }
 
 table mirrored_foot(foot: Foot) -> Foot {
@@ -80,10 +81,10 @@ pub fn Stance.mirrored(self) -> Stance {
 }
 
 pub fn Move.mirrored(self) -> Move {
-  claim result.name == @name and result.beats == @beats
+  claim result.name == sides.mirrored(@name) and result.beats == @beats
   claim (result.start.foot == :left) == (@start.foot == :right)
   claim (result.end.foot == :left) == (@end.foot == :right)
   claim is_reflection(result.start, @start) and is_reflection(result.end, @end)
 
-  Move { ..self, start: @start.mirrored(), end: @end.mirrored() }
+  Move { ..self, name: sides.mirrored(@name), start: @start.mirrored(), end: @end.mirrored() }
 }
