@@ -4,7 +4,10 @@ import keys
 import server/scenarios { Reply, TestClient }
 import ../moves { Move }
 import ../samples
-import ./clients { add_coach, add_program, add_skater, column, fake_keys, named, send, with_server }
+import ./clients {
+  Program, add_coach, add_phrase, add_program, add_skater, column, fake_keys, named, send,
+  with_server,
+}
 
 with scenarios
 with Keys, keys.KeyChecks = fake_keys()
@@ -109,5 +112,135 @@ test "a step's name may have 100 characters, or be sent back as mirroring left i
       refused = ann.post("/phrases", body.replace("?", name))
       expect refused.status() == 400 and refused.body == refusal
     }
+  })
+}
+
+fn add_left_corner(coach: TestClient) -> Int {
+  post_phrase(coach, step("LFO edge"), step("RBO edge", "rh>rh:2")).int_at("id")
+}
+
+test "a mirrored section has the other sides in each partner's names, and its phrase doesn't" {
+  with_server(() => {
+    ann = add_coach("ann")
+    (corner, program) = (add_left_corner(ann), add_program(ann, []))
+    before = ann.get("/phrases/{corner}")
+    preview = ann.post("{program.path}/splices/preview", program.splice_json(0, 0, [-corner]))
+    expect names(preview, "steps.") == ("RFO edge", "LBO edge")
+    expect program.splice(0, 0, [-corner]).status() == 200
+    expect names(program.draft(), "steps.") == ("RFO edge", "LBO edge")
+
+    after = ann.get("/phrases/{corner}")
+    for field in ["revision", "name", "lead", "follow"] {
+      expect after.json_at(field) == before.json_at(field)
+    }
+  })
+}
+
+test "an edited name reaches each draft the right way round" {
+  with_server(() => {
+    ann = add_coach("ann")
+    corner = add_left_corner(ann)
+    (written, mirrored) = (add_program(ann, [corner]), add_program(ann, [-corner]))
+    expect rename_lead(ann, corner, "LFI edge").status() == 200
+    expect names(written.draft(), "steps.") == ("LFI edge", "RBO edge")
+    expect names(mirrored.draft(), "steps.") == ("RFI edge", "LBO edge")
+  })
+}
+
+test "mirroring a phrase renames its steps in the draft, and nothing else" {
+  with_server(() => {
+    ann = add_coach("ann")
+    (scott, corner) = (add_skater(ann, "scott"), add_left_corner(ann))
+    program = add_program(ann, [corner])
+    (path, comment) = (program.path, `{"partner":"lead","step_id":1,"text":"Bend the left knee"}`)
+    accent = `{"name":"Left cymbal","beat":1,"partner":"lead","step_id":1}`
+    expect ann.post("{path}/feedback", comment).status() == 201
+    expect ann.put("{path}/accents", "\{\"revision\":2,\"accents\":[{accent}]}").status() == 200
+    _ = (program.set_skaters(scott.id, add_skater(ann, "tess").id), program.approve())
+    expect scott.client.put("{path}/learned", `{"version":1}`).status() == 204
+    approved = ann.get("{path}/versions/1")
+
+    expect mirror(ann, corner).text_at("name") == "Left corner"
+    draft = program.draft()
+    expect names(draft, "steps.") == ("RFO edge", "LBO edge")
+    expect column(draft, "steps.lead", "id") == "1"
+    expect column(draft, "accents", "accent.name") == "Left cymbal"
+    expect column(draft, "accents", "state") == "on_its_step"
+
+    feedback = ann.get("{path}/feedback")
+    expect column(feedback, "items", "state") == "step_changed"
+    expect column(feedback, "items", "text") == "Bend the left knee"
+    expect column(feedback, "items", "written_for.name") == "LFO edge"
+
+    expect program.approve().status() == 201
+    expect names(approved, "steps.") == ("LFO edge", "RBO edge")
+    expect ann.get("{path}/versions/1").body == approved.body
+    changes = scott.client.get("{path}/changes")
+    expect column(changes, "lead.relearn", "step.move.name") == "RFO edge"
+    expect column(changes, "lead.relearn", "reason") == "changed"
+  })
+}
+
+test "a link that has a side only in its name counts both ways round, at a break and in a fit" {
+  with_server(() => {
+    ann = add_coach("ann")
+    program = add_program(ann, [add_phrase(ann, "Bh>Bh:2"), add_phrase(ann, "bh>bh:2")])
+    pivots = ["Pivot", "Pivot left"].map(name => {
+      post_phrase(ann, step(name, "Bh>bh:2"), step(name, "Bh>bh:2"), is_link: true).int_at("id")
+    })
+
+    (ids, ways) = ("{pivots[0]} {pivots[1]} {pivots[1]}", "false false true")
+    expect column(program.draft(), "breaks.0.links", "phrase_id") == ids
+    expect column(program.draft(), "breaks.0.links", "is_mirrored") == ways
+
+    found = ann.post("{program.path}/splices/fits", `{"revision":2,"at":1,"resume_on":5}`)
+    expect column(found, "fits", "splice.insert.size") == "1 1 1"
+    expect column(found, "fits", "splice.insert.0.phrase_id") == ids
+    expect column(found, "fits", "splice.insert.0.is_mirrored") == ways
+
+    sent = ann.post("{program.path}/splices", found.json_at("fits.2.splice"))
+    for partner in ["lead", "follow"] {
+      expect column(sent, "steps.{partner}", "move.name") == "stroke Pivot right stroke"
+    }
+  })
+}
+
+// An approved draft as it was saved before names were mirrored. Its one section is phrase 1,
+// mirrored, whose step is still called "LFO edge".
+fn old_program(coach: TestClient) -> Program {
+  program = add_program(coach, [-add_named(coach, "Old edge")])
+  send("update phrase set steps = replace(steps::text, 'Old', 'LFO')::jsonb")
+  send("update program set draft = replace(draft::text, 'Old', 'LFO')::jsonb")
+  expect program.approve().status() == 201
+  program
+}
+
+test "a mirrored section that was saved with its old names keeps them until it's spliced in" {
+  with_server(() => {
+    ann = add_coach("ann")
+    program = old_program(ann)
+    saved = program.draft()
+    expect names(saved, "steps.") == ("LFO edge", "LFO edge")
+    expect saved.int_at("revision") == 2 and saved.text_at("status") == "approved"
+
+    added = program.splice(1, 0, [add_phrase(ann, "Rh>Rh:2")])
+    expect column(added, "steps.lead", "move.name") == "LFO edge stroke"
+
+    replaced = program.splice(0, 1, [-1])
+    expect names(replaced, "steps.") == ("RFO edge", "RFO edge")
+    expect replaced.json_at("sections.0.step_ids") == saved.json_at("sections.0.step_ids")
+    expect names(ann.get("{program.path}/versions/1"), "steps.") == ("LFO edge", "LFO edge")
+  })
+}
+
+test "such a section gets its new names when its phrase is edited or mirrored" {
+  is_edited = each(true, false)
+  with_server(() => {
+    ann = add_coach("ann")
+    program = old_program(ann)
+    _ = if is_edited { rename_lead(ann, 1, "LFO edge") } else { mirror(ann, 1) }
+    (name, foot) = if is_edited { ("RFO edge", "right") } else { ("LFO edge", "left") }
+    expect names(program.draft(), "steps.") == (name, name)
+    expect column(program.draft(), "steps.lead", "move.start.foot") == foot
   })
 }
