@@ -119,9 +119,10 @@ fn Question.compare(self) -> Int {
 fn pick<T: Copy>(edit rng: random.Rng, choices: [T]) -> T { choices[rng.below(choices.size)] }
 
 // There are few stances and lengths, so that phrases often fit. The follow mostly matches the lead.
+// The longer steps have a side in their name, which may be all that a mirror changes.
 fn drawn_phrase(edit rng: random.Rng, first_id: Int, feet: [Str]) -> Phrase {
   (start, end, beats) = (pick(edit rng, feet), pick(edit rng, feet), 1 + rng.below(2))
-  lead = "{start}>{end}:{beats}"
+  lead = "{start}>{end}:{beats}:{if beats == 2 { "left" } else { "stroke" }}"
   follow = match rng.below(8) {
     0 => "{start}>{pick(edit rng, feet)}:{beats}"
     1 => "{start}>{end}:{3 - beats}"

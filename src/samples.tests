@@ -1,7 +1,8 @@
 // A shorthand for the tests' steps. "L>R:2" goes from the left foot to the right in two beats, and
 // B is both feet. A capital letter travels forward and a small one backward. The hold is a waltz
 // hold, unless the letter is followed by k for a kilian hold, q for a reverse one, h for hand in
-// hand or a for apart, as in "L>Rk:2".
+// hand or a for apart, as in "L>Rk:2". A step is called "stroke", unless it ends with a name, as
+// in "L>R:2:LFO".
 import ./draft { Draft, Use }
 import ./moves { Beats, Length, Move, Stance }
 import ./pair { Pair }
@@ -27,10 +28,10 @@ pub fn stance(text: Str) -> Stance {
 }
 
 pub fn move(text: Str) -> Move {
-  [start, end, length] = text.replace(">", ":").split(':').map(field => copy field)
-    else panic("a sample has two stances and its beats")
+  fields = text.replace(">", ":").split(':').map(field => copy field)
+  [start, end, length, ..] = fields else panic("a sample has two stances and its beats")
   beats = Beats.read(length) else panic("a sample has its beats after the colon")
-  Move { name: "stroke", start: stance(start), end: stance(end), beats }
+  Move { name: fields.get(3) else "stroke", start: stance(start), end: stance(end), beats }
 }
 
 // The steps are separated by spaces, and numbered from `first_id`.

@@ -14,7 +14,15 @@ const partners: [Str] = ["lead", "follow"]
 
 // `id` is the server's, and none until the step has been sent. Every step ends in a waltz hold, and
 // starts in one if `hold` is 0. Otherwise that's 1 for a kilian hold, or -1 for its reverse.
-data Step { id: Int?, starts_left: Bool, ends_left: Bool, beats: Int, hold: Int = 0 }
+data Step {
+  id: Int?,
+  starts_left: Bool,
+  ends_left: Bool,
+  beats: Int,
+  hold: Int = 0,
+  is_named_left: Bool = true,
+}
+
 data Phrase { id: Int, parts: List<List<Step>> }
 
 // `tag` tells the uses of a phrase apart.
@@ -48,7 +56,12 @@ fn flipped(step: Step) -> Step {
     starts_left: not step.starts_left,
     ends_left: not step.ends_left,
     hold: -step.hold,
+    is_named_left: not step.is_named_left,
   }
+}
+
+fn name_of(step: Step) -> Text {
+  if step.is_named_left { "LFO-left" } else { "RFO-right" }
 }
 
 // One partner's steps, each with the tag of its use.
@@ -131,6 +144,8 @@ fn expect_steps(reply: Reply, placed: [Placed]) {
   for partner, name in partners {
     own = placed.filter(each => each.place.partner == partner)
     expect column(reply, "steps.{name}", "beat") == beats_of(own)
+    expect column(reply, "steps.{name}", "move.name")
+      == own.map(each => name_of(each.step)).join(" ")
     expect column(reply, "steps.{name}", "move.beats")
       == own.map(each => "{each.step.beats}.00").join(" ")
     expect column(reply, "steps.{name}", "move.end.foot")
@@ -220,7 +235,7 @@ fn shorthand(steps: [Step]) -> Text {
     .map(step => {
       id = if step.id is some(known) { "{known}=" } else { "" }
       start = "{if step.starts_left { "L" } else { "R" }}{["q", "", "k"][step.hold + 1]}"
-      "{id}{start}>{if step.ends_left { "L" } else { "R" }}:{step.beats}"
+      "{id}{start}>{if step.ends_left { "L" } else { "R" }}:{step.beats}:{name_of(step)}"
     })
     .join(" ")
 }
