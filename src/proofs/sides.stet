@@ -24,7 +24,6 @@ proof fn gap_is_kept(text: [u8], end: Int) {
   claim image_of(text) == text[..end] + image_of(text[end..])
   claim if end == text.size { image_of(text) == text }
 
-  unfold image_of(text)
   if end > 0 { gap_is_kept(text[1..], end - 1) }
 }
 
@@ -32,10 +31,6 @@ proof fn first_word_is_mirrored(text: [u8], end: Int) {
   require 0 <= end <= text.size and is_word(text[..end])
   require end == text.size or not text[end].is_letter()
   claim image_of(text) == word_image(text[..end]) + image_of(text[end..])
-
-  word_ends_at(text, end)
-  unfold image_of(text)
-  unfold image_of(text[end..])
 }
 
 // A name's image splits into words just as the name does.
@@ -52,8 +47,6 @@ proof fn image_splits_alike(name: [u8]) {
       and image_of(name)[first.size + 1..] == image_of(name[end + 1..])
   }
 
-  unfold image_of(name)
-  word_is_mirrored(name[..end])
   word_ends_at(image_of(name), first.size)
 }
 
@@ -64,7 +57,6 @@ proof fn image_of_an_image(name: [u8]) {
   spec end = word_size(name)
   image_splits_alike(name)
   word_is_mirrored(name[..end])
-  unfold image_of(image_of(name))
   if end < name.size { image_of_an_image(name[end + 1..]) }
 }
 
@@ -73,9 +65,7 @@ proof fn only_sides_change(name: [u8]) {
   claim without_sides(image_of(name)) == without_sides(name)
 
   spec end = word_size(name)
-  image_splits_alike(name)
+  image_splits_alike(name)  // So the two can be compared a word at a time.
   word_is_mirrored(name[..end])
-  unfold without_sides(name)
-  unfold without_sides(image_of(name))
   if end < name.size { only_sides_change(name[end + 1..]) }
 }
