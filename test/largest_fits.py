@@ -29,11 +29,11 @@ def call(token, path, body, expected=(200, 201)):
 
 
 # A part starts and ends on both feet, so any link can follow any other, either way round.
-def part(lengths):
+def part(lengths, name):
     feet = ["both"] + ["left"] * (len(lengths) - 1) + ["both"]
     stances = [{"foot": foot, "direction": "forward", "hold": "waltz"} for foot in feet]
     return [
-        {"move": {"name": NAME, "start": stances[at], "end": stances[at + 1], "beats": beats}}
+        {"move": {"name": name, "start": stances[at], "end": stances[at + 1], "beats": beats}}
         for at, beats in enumerate(lengths)
     ]
 
@@ -42,8 +42,9 @@ class Coach:
     def __init__(self):
         self.token = call(ADMIN, "/coaches", {"name": NAME})["token"]
 
-    def add(self, lead, follow=None, is_link=True):
-        phrase = {"name": NAME, "is_link": is_link, "lead": part(lead), "follow": part(follow or lead)}
+    def add(self, lead, follow=None, is_link=True, step_name=NAME):
+        parts = {"lead": part(lead, step_name), "follow": part(follow or lead, step_name)}
+        phrase = {"name": NAME, "is_link": is_link, **parts}
         return call(self.token, "/phrases", phrase)["id"]
 
     def start_program(self, phrases):
@@ -117,6 +118,21 @@ def copies():
     assert refused["code"] == "search_too_large"
 
 
+# Every step has the name that a mirror lengthens most, and the whole draft is mirrored.
+def longest_names():
+    coach, written, image = Coach(), "left " * 20, "right " * 20
+    glide = coach.add([1] * 5, is_link=False, step_name=written)
+    links = [coach.add([1] * 32, step_name=written) for _ in range(999)]
+    coach.start_program([glide] * 200)
+    mirrored = [{"phrase_id": glide, "is_mirrored": True, "from": at} for at in range(180)]
+    reply = coach.ask("every name grows", at=0, remove=200, insert=mirrored, resume_on=901 + 96)
+    assert inserted(reply)[1][180:] == [links[0], links[0], -links[0]]
+
+    draft = call(coach.token, coach.path, reply["fits"][1]["splice"])
+    for steps in draft["steps"].values():
+        assert [step["move"]["name"] for step in steps] == [image] * 900 + [written] * 64 + [image] * 32
+
+
 with open("server.log", "w") as log:
     settings = {**os.environ, "ADMIN_TOKEN": ADMIN}
     server = subprocess.Popen([os.environ["PROGRAM"]], env=settings, stderr=log)
@@ -130,6 +146,7 @@ try:
     longest_links()
     too_little_room()
     copies()
+    longest_names()
 finally:
     server.terminate()
     server.wait()
