@@ -1,9 +1,7 @@
 # Notes
 
 ## Open questions about the spec
-- What should mirroring do to a side with a stray capital, such as "LEft" or "rightWard"? The ticket
-  makes "LEft" into "Right", but that mirrors back as "Left", which breaks rule 2. For now the rule
-  wins: such a word is left as it is, so it names the wrong side until the coach retypes it.
+None.
 
 ## Rules that must always hold
 1. In an approved program, both partners have the same total beats, and each step begins as the
@@ -34,6 +32,7 @@
   do "leftward" and "rightward", if they're in lower case, in capitals or have just a capital first
   letter, and they keep that form. An edge code swaps its L or R. It's all capitals: L or R, then F
   or B, then any number of O and I, or none.
+- A side with a stray capital, such as "LEft" or "rightWard", is left as it is by mirroring.
 - Mirroring can take a step's name past 100 characters, since "right" is longer than "left". An edit
   may send such a name back, if one of that partner's steps in the phrase has it already.
 - A mirrored section that was saved before names were mirrored keeps its names until it's next
