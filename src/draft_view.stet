@@ -88,6 +88,8 @@ fn since_approval(
   program: Program,
   steps: Pair<List<Timed>>,
 ) -> Pair<Changes>? {
+  proved require timing.are_distinct(steps.lead) and timing.are_distinct(steps.follow)
+
   // Each partner's steps are compared with their own in the latest version.
   claim if succeeds { (result is none) == (program.latest_version is none) }
   claim if succeeds and result is some(changes) {

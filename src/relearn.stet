@@ -38,6 +38,33 @@ spec fn has_its_reason(lesson: Lesson, learned: [Timed]) -> Bool {
   }
 }
 
+spec fn is_taken_out(step: Timed, relearn: [Lesson], dropped: [Timed]) -> Bool {
+  dropped.has(step) or relearn.any(each => each.was == step)
+}
+
+// Whether a skater who knows `learned`, takes out each dropped step and each `was`, and puts in
+// each step to relearn, has exactly the moves of `now` on its beats.
+spec fn leads_to(relearn: [Lesson], dropped: [Timed], learned: [Timed], now: [Timed]) -> Bool {
+  none_is_missing = every step in now {
+    relearn.any(each => each.step == step) or any was in learned {
+      was.move == step.move and was.beat == step.beat and not is_taken_out(was, relearn, dropped)
+    }
+  }
+
+  none_is_extra = (every each in relearn { now.has(each.step) })
+    and every was in learned { is_taken_out(was, relearn, dropped) or skates(now, was) }
+
+  // Each step is put in on a beat that's free.
+  none_is_doubled = every at, each in relearn {
+    (every earlier in 0..at { relearn[earlier].step.beat != each.step.beat })
+      and every was in learned {
+        was.beat != each.step.beat or is_taken_out(was, relearn, dropped)
+      }
+  }
+
+  none_is_missing and none_is_extra and none_is_doubled
+}
+
 // Whether `relearn` and `dropped` are what to tell a skater who knows `learned`.
 pub spec fn tells(relearn: [Lesson], dropped: [Timed], learned: [Timed], now: [Timed]) -> Bool {
   // A step is to be relearned exactly when they don't already skate that move on that beat.
@@ -63,7 +90,12 @@ pub spec fn tells(relearn: [Lesson], dropped: [Timed], learned: [Timed], now: [T
 }
 
 pub fn compare(learned: [Timed], now: [Timed]) -> Changes {
+  proved require timing.are_distinct(learned) and timing.are_distinct(now)
   claim tells(result.relearn, result.dropped, learned, now)
+  claim leads_to(result.relearn, result.dropped, learned, now)
+
+  // A step that's still in the program is never dropped.
+  claim every was in result.dropped { not now.any(step => step.id == was.id) }
 
   relearn = now.filter(step => not has_twin(learned, step)).map(step => lesson(learned, step))
   dropped = learned.filter(was => {

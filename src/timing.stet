@@ -31,8 +31,20 @@ pub spec fn is_timing_of(placed: [Timed], steps: [Step]) -> Bool {
   }
 }
 
+// Whether each step has an id and a beat of its own.
+pub spec fn are_distinct(placed: [Timed]) -> Bool {
+  every i in 0..placed.size {
+    every j in 0..i {
+      placed[j].id != placed[i].id and placed[j].beat < placed[i].beat
+    }
+  }
+}
+
 pub fn timed(steps: [Step]) -> List<Timed> {
   claim is_timing_of(result, steps) and is_unbroken(result)
+  claim every i in 0..result.size {
+    every j in 0..i { result[j].beat < result[i].beat }
+  }
 
   var placed = List<Timed>(), beat: Beats = 1
   for step in steps {
@@ -50,6 +62,7 @@ pub spec fn are_timings_of(placed: Pair<List<Timed>>, tracks: Pair<Track>) -> Bo
 
 pub fn both_timed(tracks: Pair<Track>) -> Pair<List<Timed>> {
   claim are_timings_of(result, tracks)
+  claim are_distinct(result.lead) and are_distinct(result.follow)
 
   tracks.map(track => timed(track.steps))
 }

@@ -155,21 +155,38 @@ fn expect_steps(reply: Reply, placed: [Placed]) {
   }
 }
 
-// That partner's steps that they don't skate on the same beat in `others`.
-fn missing_from(others: [Placed], steps: [Placed], partner: Int) -> List<Placed> {
-  steps.filter(
-    one => one.place.partner == partner and not others.any(other => {
-      other.place.partner == partner
-        and other.beat == one.beat
-        and Step { ..other.step, id: one.step.id } == one.step
-    })
-  )
+fn is_same_move(one: Step, other: Step) -> Bool { Step { ..other, id: one.id } == one }
+
+// Whether one of `steps` is the same move on the same beat.
+fn skates(steps: [Placed], one: Placed) -> Bool {
+  steps.any(other => other.beat == one.beat and is_same_move(one.step, other.step))
 }
 
-fn expect_changes(reply: Reply, path: Str, partner: Int, known: [Placed], now: [Placed]) {
-  relearn = missing_from(known, now, partner)
-  dropped = missing_from(now, known, partner).filter(was => beat_of(relearn, was.place) is none)
+fn only_in(steps: [Placed], others: [Placed]) -> List<Placed> {
+  steps.filter(one => beat_of(others, one.place) is none)
+}
+
+fn expect_changes(reply: Reply, path: Str, partner: Int, both_known: [Placed], both_now: [Placed]) {
+  known = both_known.filter(each => each.place.partner == partner)
+  now = both_now.filter(each => each.place.partner == partner)
+  var relearn = List<Placed>(), reasons = List<Text>(), dropped = List<Placed>()
+  if not (now.all(one => skates(known, one)) and known.all(one => skates(now, one))) {
+    dropped = only_in(known, now).filter(was => not skates(only_in(now, known), was))
+    for one in now {
+      if known.first_where(each => each.place == one.place) is some(was) {
+        if skates([was], one) { continue }
+        reasons.push(if is_same_move(was.step, one.step) { "moved" } else { "changed" })
+      } else {
+        if skates(only_in(known, now), one) { continue }
+        reasons.push("new")
+      }
+
+      relearn.push(one)
+    }
+  }
+
   expect column(reply, "{path}.relearn", "step.beat") == beats_of(relearn)
+  expect column(reply, "{path}.relearn", "reason") == reasons.join(" ")
   expect column(reply, "{path}.dropped", "beat") == beats_of(dropped)
 }
 
