@@ -22,6 +22,9 @@ None.
 11. No fit is missed, unless five come before it.
 12. Mirroring changes nothing in a step's name but its sides.
 13. An approved version keeps the names that it was approved with.
+14. A skater who starts from what they learned, takes out each `dropped` step and each `was`, and
+    puts in each step to relearn, has exactly the new moves on the new beats. A step that's still in
+    the program is never `dropped`.
 
 ## Other rules
 - A phrase needs a step for each partner, and its own steps must connect. Its partners' beats may differ.
@@ -76,8 +79,8 @@ None.
   feedback on an approved step that the draft has since changed, they see it at once, with the new
   move as its `written_for`. And feedback on a step that was tried and removed again shows that step
   after the next approval.
-- A step that's unchanged but falls on another beat is to be relearned, as `moved`. A skater who
-  hasn't marked a version as learned, or who has taken over a part, has all of it to learn.
+- A skater who hasn't marked a version as learned, or who has taken over a part, has all of it to
+  learn.
 - A coach writes and reads feedback against the draft, and a skater against the latest version.
   Feedback on a newer step is hidden from skaters until the next approval.
 - Both skaters see all of a program's feedback, and each other's changes.

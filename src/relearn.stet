@@ -10,10 +10,15 @@ pub data Lesson is Json { reason: Reason, step: Timed, was: Timed? }
 
 pub data Changes is Json { relearn: List<Lesson>, dropped: List<Timed> }
 
-// Ids don't matter here. If a step is replaced by an exact twin, there's nothing to learn.
-fn has_twin(steps: [Timed], step: Timed) -> Bool {
-  steps.any(each => each.beat == step.beat and each.move == step.move)
+// Twins are the very same move on the same beat, so a skater can't tell them apart.
+fn are_twins(one: Timed, other: Timed) -> Bool { one.beat == other.beat and one.move == other.move }
+
+// Returns the steps whose ids aren't among `others`.
+fn only_in(steps: [Timed], others: [Timed]) -> List<Timed> {
+  steps.filter(step => not others.any(other => other.id == step.id))
 }
+
+spec fn has_id(steps: [Timed], id: Int) -> Bool { steps.any(step => step.id == id) }
 
 spec fn skates(steps: [Timed], step: Timed) -> Bool {
   any each in steps { each.move == step.move and each.beat == step.beat }
@@ -65,28 +70,33 @@ spec fn leads_to(relearn: [Lesson], dropped: [Timed], learned: [Timed], now: [Ti
   none_is_missing and none_is_extra and none_is_doubled
 }
 
+// Whether `step` is only in `own`, and no step that's only in `others` is that move on that beat.
+spec fn is_unmatched(step: Timed, own: [Timed], others: [Timed]) -> Bool {
+  not has_id(others, step.id) and not any other in others {
+    other.move == step.move and other.beat == step.beat and not has_id(own, other.id)
+  }
+}
+
 // Whether `relearn` and `dropped` are what to tell a skater who knows `learned`.
 pub spec fn tells(relearn: [Lesson], dropped: [Timed], learned: [Timed], now: [Timed]) -> Bool {
-  // A step is to be relearned exactly when they don't already skate that move on that beat.
-  misses_none = every step in now {
-    skates(learned, step) or relearn.any(each => each.step == step)
+  is_same_part = learned.size == now.size and every at, step in now {
+    learned[at].move == step.move and learned[at].beat == step.beat
   }
 
-  adds_none = every each in relearn {
-    now.has(each.step) and not skates(learned, each.step) and has_its_reason(each, learned)
-  }
+  if is_same_part { return relearn.is_empty() and dropped.is_empty() }
 
-  // Nothing that they skate now goes away without their being told.
-  hides_none = every was in learned {
-    skates(now, was) or dropped.has(was) or relearn.any(each => each.step.id == was.id)
-  }
+  lessons_are_right = (every each in relearn {
+    now.has(each.step) and has_its_reason(each, learned)
+  })
+    and every step in now {
+      differs = any was in learned { was.id == step.id and was != step }
+      relearn.any(each => each.step == step) == (differs or is_unmatched(step, now, learned))
+    }
 
-  // They're never told to drop a step that they still need, even if it has moved or changed.
-  keeps_the_rest = every was in dropped {
-    learned.has(was) and not skates(now, was) and not relearn.any(each => each.step.id == was.id)
-  }
+  drops_are_right = (every was in dropped { learned.has(was) })
+    and every was in learned { dropped.has(was) == is_unmatched(was, learned, now) }
 
-  misses_none and adds_none and hides_none and keeps_the_rest
+  lessons_are_right and drops_are_right
 }
 
 pub fn compare(learned: [Timed], now: [Timed]) -> Changes {
@@ -97,10 +107,17 @@ pub fn compare(learned: [Timed], now: [Timed]) -> Changes {
   // A step that's still in the program is never dropped.
   claim every was in result.dropped { not now.any(step => step.id == was.id) }
 
-  relearn = now.filter(step => not has_twin(learned, step)).map(step => lesson(learned, step))
-  dropped = learned.filter(was => {
-    not has_twin(now, was) and not relearn.any(each => each.step.id == was.id)
+  if learned.size == now.size and every at, step in now { are_twins(learned[at], step) } {
+    return Changes { relearn: [], dropped: [] }
+  }
+
+  // If a new step takes the place of its twin, there's nothing to learn or to drop.
+  (added, removed) = (only_in(now, learned), only_in(learned, now))
+  relearn = now.map(step => lesson(learned, step)).filter(each => match each.was {
+    some(was) => not are_twins(was, each.step)
+    none => not removed.any(was => are_twins(was, each.step))
   })
 
+  dropped = removed.filter(was => not added.any(step => are_twins(was, step)))
   Changes { relearn, dropped }
 }

@@ -23,6 +23,11 @@ test told {
   "1=L>R:1 2=R>L:1", "1=L>R:2 2=R>L:1" => "1 changed, 2 moved"
   "1=L>R:1 2=R>L:1", "3=R>R:1 2=R>L:1" => "3 new, 1 dropped"
   "1=L>R:1", "2=L>R:1"                 => ""
-  // The first of two equal steps is removed. To the skater, it's the second that has gone.
-  "1=L>L:1 2=L>L:1", "2=L>L:1"         => "2 dropped"
+  "1=L>L:1 2=L>L:1", "2=L>L:1"         => "2 moved, 1 dropped"
+  "1=L>L:1 2=L>L:1", "2=L>L:1 1=L>L:1" => ""
+  // A new step is only let off for a twin that's dropped, and a dropped one for a twin that's new.
+  "1=L>L:1 2=L>L:2", "3=L>L:1 2=L>L:3" => "2 changed"
+  "1=L>L:1", "2=L>L:1 1=L>L:1"         => "2 new, 1 moved"
+  "1=L>L:1 2=L>L:2", "2=L>L:1"         => "2 changed, 1 dropped"
+  "1=L>L:1", "2=L>L:2 3=L>L:1"         => "2 new, 3 new, 1 dropped"
 }
