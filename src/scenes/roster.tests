@@ -1,6 +1,6 @@
 import keys
-import server/scenarios
-import ./clients { add_coach, add_phrase, add_program, add_skater, fake_keys, with_server }
+import server/scenarios { Reply }
+import ./clients { add_coach, add_phrase, add_program, add_skater, column, fake_keys, with_server }
 
 with scenarios
 with Keys, keys.KeyChecks = fake_keys()
@@ -52,5 +52,40 @@ test "a skater can't approve a draft" {
     }
 
     expect ann.post("{program.path}/versions", `{"revision":2}`).int_at("number") == 1
+  })
+}
+
+// The lead's id and the follow's.
+fn parts(program: Reply) -> Text {
+  "{program.json_at("lead_id")} {program.json_at("follow_id")}"
+}
+
+test "changing one part keeps the other's skater, and what they've learned" {
+  with_server(() => {
+    ann = add_coach("ann")
+    [a, b, c] = ["al", "bea", "cy"].map(name => add_skater(ann, name)) else panic("there are three")
+    program = add_program(ann, [add_phrase(ann, "Lh>Lh:2:roll")])
+    (skaters, changes) = ("{program.path}/skaters", "{program.path}/changes")
+    _ = (program.set_skaters(a.id, b.id), program.approve())
+    for skater in [a, b] {
+      _ = skater.client.put("{program.path}/learned", `{"version":1}`)
+    }
+
+    (before, told) = (ann.get(program.path), ann.get(changes))
+    expect ann.put(skaters, "\{}").body == before.body
+    refused = ann.put(skaters, "\{\"lead_id\":{b.id}}")
+    expect refused.status() == 400 and refused.text_at("code") == "same_skater"
+    expect ann.get(program.path).body == before.body and ann.get(changes).body == told.body
+
+    expect parts(ann.put(skaters, "\{\"lead_id\":{c.id}}")) == "{c.id} {b.id}"
+    expect column(c.client.get(changes), "lead.relearn", "reason") == "new"
+    expect b.client.get(changes).json_at("follow") == `{"since":1,"relearn":[],"dropped":[]}`
+    expect a.client.get(changes).status() == 404
+
+    expect parts(ann.put(skaters, `{"follow_id":null}`)) == "{c.id} null"
+    expect b.client.get(changes).status() == 404
+
+    expect parts(program.set_skaters(c.id, b.id)) == "{c.id} {b.id}"
+    expect parts(program.set_skaters(b.id, c.id)) == "{b.id} {c.id}"
   })
 }
