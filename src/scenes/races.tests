@@ -146,3 +146,22 @@ test "an approval that races a change of music is never of the wrong length" {
     expect test_db.rows("select number from version").size == Int(statuses[0] == 201)
   })
 }
+
+test "two requests that each name one part both count, unless they name the same skater" {
+  (head_start, is_same) = (each(-2..=2), each(false, true))
+  with_server(() => {
+    ann = add_coach("ann")
+    (scott, tess) = (add_skater(ann, "scott"), add_skater(ann, "tess"))
+    (path, follow) = (add_program(ann, []).path, if is_same { scott.id } else { tess.id })
+    statuses = overlap(
+      head_start,
+      () => ann.put("{path}/skaters", "\{\"lead_id\":{scott.id}}"),
+      () => ann.put("{path}/skaters", "\{\"follow_id\":{follow}}"),
+    )
+
+    expect statuses.sorted() == [200, if is_same { 400 } else { 200 }]
+    cast = ann.get(path)
+    expect cast.json_at("lead_id") == if statuses[0] == 200 { "{scott.id}" } else { "null" }
+    expect cast.json_at("follow_id") == if statuses[1] == 200 { "{follow}" } else { "null" }
+  })
+}

@@ -1,6 +1,11 @@
+import json
 import keys
 import server/scenarios { Reply }
-import ./clients { add_coach, add_phrase, add_program, add_skater, column, fake_keys, with_server }
+import ../pair { Pair, Partner, each_partner }
+import ./clients {
+  Program, Skater, add_coach, add_duet, add_phrase, add_program, add_skater, column, fake_keys,
+  with_server,
+}
 
 with scenarios
 with Keys, keys.KeyChecks = fake_keys()
@@ -87,5 +92,70 @@ test "changing one part keeps the other's skater, and what they've learned" {
 
     expect parts(program.set_skaters(c.id, b.id)) == "{c.id} {b.id}"
     expect parts(program.set_skaters(b.id, c.id)) == "{b.id} {c.id}"
+  })
+}
+
+// What a request says of one part. Skaters are numbered from 0.
+type Choice = left_out | cleared | skater(Int)
+
+const choices: [Choice] = [:left_out, :cleared, :skater(0), :skater(1), :skater(2)]
+
+fn skaters_json(skaters: [Skater], sent: Pair<Choice>) -> Text {
+  fields = Partner.all.filter_map(part => match sent.of(part) {
+    :left_out => none
+    :cleared => some("\"{part}_id\":null")
+    :skater(number) => some("\"{part}_id\":{skaters[number].id}")
+  })
+
+  "\{{fields.join(",")}}"
+}
+
+// Starts from `before`, whose skaters have learned the program, and sends one request.
+fn check_recasting(program: Program, skaters: [Skater], before: Pair<Int?>, sent: Pair<Choice>) {
+  (coach, path) = (program.coach, program.path)
+  cast: Pair<Choice> =
+    before.map(held => if held is some(number) { :skater(number) } else { :cleared })
+  expect coach.put("{path}/skaters", skaters_json(skaters, cast)).status() == 200
+  for part in Partner.all {
+    number = before.of(part) else continue
+    expect skaters[number].client.put("{path}/learned", `{"version":1}`).status() == 204
+  }
+
+  asked: Pair<Int?> = each_partner(part => match sent.of(part) {
+    :left_out => before.of(part)
+    :cleared => none
+    :skater(number) => some(number)
+  })
+
+  is_refused = asked.lead is not none and asked.lead == asked.follow
+  after = if is_refused { before } else { asked }
+  ids = after.map(held => json.encode(held.map(number => skaters[number].id)))
+  reply = coach.put("{path}/skaters", skaters_json(skaters, sent))
+  if is_refused {
+    expect reply.status() == 400 and reply.text_at("code") == "same_skater"
+  } else {
+    expect parts(reply) == "{ids.lead} {ids.follow}"
+  }
+
+  expect parts(coach.get(path)) == "{ids.lead} {ids.follow}"
+  told = coach.get("{path}/changes")
+  for part in Partner.all {
+    has_stayed = after.of(part) is not none and after.of(part) == before.of(part)
+    expect told.int_at("{part}.relearn.size") == if has_stayed { 0 } else { 1 }
+  }
+}
+
+test "whatever a request says of each part, one that it leaves out stays as it was" {
+  before = Pair<Int?> { lead: each(some(0), none), follow: each(some(1), none) }
+  with_server(() => {
+    ann = add_coach("ann")
+    skaters = ["al", "bea", "cy"].map(name => add_skater(ann, name))
+    program = add_program(ann, [add_duet(ann, "L>R:2", "r>l:2")])
+    _ = program.approve()
+    for lead in choices {
+      for follow in choices {
+        check_recasting(program, skaters, before, Pair { lead, follow })
+      }
+    }
   })
 }
