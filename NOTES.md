@@ -25,6 +25,7 @@ None.
 14. A skater who starts from what they learned, takes out each `dropped` step and each `was`, and
     puts in each step to relearn, has exactly the new moves on the new beats. A step that's still in
     the program is never `dropped`.
+15. Leaving a partner out of a request never removes their skater.
 
 ## Other rules
 - A phrase needs a step for each partner, and its own steps must connect. Its partners' beats may differ.

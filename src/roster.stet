@@ -35,11 +35,14 @@ pub fn find(caller: SignedIn<Text>, edit tx: Tx, id: Int) -> Overview {
   error.found(tx.find<Overview>(access.visible_programs(caller), id))
 }
 
-// A part that's left out has no skater.
-data Skaters is Json { lead_id: Int? = none, follow_id: Int? = none }
+// A part that's left out keeps its skater, and a null clears it.
+data Skaters is Json { lead_id: Int?? = none, follow_id: Int?? = none }
 
 fn set_skaters(coach: Coach, edit tx: Tx, id: Int, chosen: Skaters) -> Overview {
-  Skaters { lead_id, follow_id } = chosen
+  // If there's no such program, the update says so, once the skaters have been checked.
+  current = tx.find<Overview>(access.programs(coach), id)
+  lead_id = if chosen.lead_id is some(sent) { sent } else { current?.lead_id }
+  follow_id = if chosen.follow_id is some(sent) { sent } else { current?.follow_id }
   if lead_id is not none and lead_id == follow_id {
     fail error.bad_request("One skater can't be both partners.", code: "same_skater")
   }

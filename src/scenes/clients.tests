@@ -123,6 +123,10 @@ pub fn Program.set_skaters(self, lead: Int, follow: Int) -> Reply {
   )
 }
 
+pub fn Program.clear_skaters(self) -> Reply {
+  @coach.put("{@path}/skaters", `{"lead_id":null,"follow_id":null}`)
+}
+
 pub fn Program.comment(self, author: TestClient, partner: Str, step_id: Int) -> Reply {
   body = json.object()
     .put("partner", partner)

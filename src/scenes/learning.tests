@@ -94,7 +94,7 @@ test "a skater who leaves a part and comes back has all of it to learn" {
       _ = skater.client.put("{program.path}/learned", `{"version":1}`)
     }
 
-    expect ann.put("{program.path}/skaters", "\{}").json_at("lead_id") == "null"
+    expect program.clear_skaters().json_at("lead_id") == "null"
 
     _ = program.set_skaters(scott.id, tess.id)
     told = ann.get("{program.path}/changes")

@@ -67,9 +67,7 @@ test "feedback from a skater who's just losing the program is saved or gets 404"
     statuses = overlap(
       head_start,
       () => program.comment(tess.client, "follow", 1),
-      () => {
-        if is_deleted { ann.delete(program.path) } else { ann.put("{program.path}/skaters", "\{}") }
-      },
+      () => if is_deleted { ann.delete(program.path) } else { program.clear_skaters() },
     )
 
     expect statuses[0] is 201 | 404 and statuses[1] == if is_deleted { 204 } else { 200 }
