@@ -44,6 +44,22 @@ test "a preview shows what a splice would do, and saves nothing" {
   })
 }
 
+test "a preview shows the saved revision, which can't approve a later draft" {
+  with_server(() => {
+    ann = add_coach("ann")
+    program = add_program(ann, [add_phrase(ann, "Lh>Lh:2:roll")])
+    body = program.splice_json(1, 0, [add_phrase(ann, "Lh>Lh:2:twizzle")])
+    preview = ann.post("{program.path}/splices/preview", body)
+    expect column(preview, "steps.lead", "move.name") == "roll twizzle"
+    expect preview.int_at("revision") == 2
+
+    saved = ann.post("{program.path}/splices", body)
+    expect saved.body == preview.body.replace(`"revision":2,`, `"revision":3,`)
+    late = ann.post("{program.path}/versions", `{"revision":2}`)
+    expect late.status() == 409 and late.text_at("code") == "stale_revision"
+  })
+}
+
 test "a splice that's refused changes nothing" {
   with_server(() => {
     ann = add_coach("ann")
