@@ -118,6 +118,7 @@ fn since_approval(
 
 pub fn of(edit tx: Tx, coach: Coach, program: Program) -> DraftView {
   spec tracks = program.draft.value.tracks
+  claim if succeeds { result.revision == program.revision }
   claim if succeeds { timing.are_timings_of(result.steps, tracks) }
   claim if succeeds { holds.are_clashes_in(result.hold_clashes, result.steps) }
   claim if succeeds {

@@ -24,6 +24,10 @@ pub data Program is Row {
   draft: json.AsText<Draft>,
 }
 
+pub spec fn Program.has_revision_of(self, other: Program) -> Bool {
+  @id == other.id and @revision == other.revision
+}
+
 pub data Summary is Json, Row { id: Id<Programs>, revision: Int, name: Text, status: Status }
 
 pub fn find(edit tx: Tx, coach: Coach, id: Int) -> Program {

@@ -12,6 +12,7 @@ import server/http
 import ./access { Role }
 import ./accounts
 import ./database
+import ./draft_view
 import ./feedback
 import ./learning
 import ./library
@@ -40,6 +41,15 @@ claim never uses Db.write except [
   feedback.add,
   feedback.remove,
 ]
+
+// A draft is only shown at a revision that it was loaded, saved or inserted with. The next one
+// could go to another change, and a coach who sent it back would approve a draft that they hadn't
+// seen.
+claim before draft_view.of(_, _, shown) {
+  (any drafts.find returned stored { stored.has_revision_of(shown) })
+    or (any drafts.save returned stored { stored.has_revision_of(shown) })
+    or any db.Tx.execute_one<drafts.Program> returned some(stored) { stored.has_revision_of(shown) }
+}
 
 fn add_routes(edit router: http.Router<Text>) {
   accounts.add_routes(edit router)
