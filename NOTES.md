@@ -26,6 +26,7 @@ None.
     puts in each step to relearn, has exactly the new moves on the new beats. A step that's still in
     the program is never `dropped`.
 15. Leaving a partner out of a request never removes their skater.
+16. No reply shows a revision that hasn't been saved.
 
 ## Other rules
 - A phrase needs a step for each partner, and its own steps must connect. Its partners' beats may differ.

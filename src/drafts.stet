@@ -40,16 +40,17 @@ pub fn find_to_change(edit tx: Tx, coach: Coach, id: Int, seen: Int) -> Program 
   program
 }
 
-// Returns the program as `save` would leave it. If nothing has changed, it stays approved.
+// Returns the program as `save` would leave it, but still at its saved revision. If nothing has
+// changed, it stays approved.
 pub fn revised(program: Program, take draft: Draft) -> Program {
   spec tracks = (old draft).tracks
   spec is_same = (old draft) == program.draft.value
   claim if is_same { succeeds and result == program } else { fails == (old draft).is_too_long() }
 
-  // Any change ends an approval, and makes the last revision stale.
+  // Any change ends an approval.
   claim if succeeds and not is_same {
     result.draft.value == old draft
-      and result.revision == program.revision + 1
+      and result.has_revision_of(program)
       and result.latest_version == program.latest_version
       and result.status
         == if approved.can_be_skated(tracks.lead.steps, tracks.follow.steps)
@@ -74,7 +75,7 @@ pub fn revised(program: Program, take draft: Draft) -> Program {
     :unfinished
   }
 
-  Program { ..program, revision: program.revision + 1, status, draft: json.AsText(draft) }
+  Program { ..program, status, draft: json.AsText(draft) }
 }
 
 data PhraseUse is Row { program_id: Int, phrase_id: Int }
@@ -83,8 +84,14 @@ pub fn save(edit tx: Tx, coach: Coach, before: Program, take draft: Draft) -> Pr
   // No route can make feedback or an accent land on another step.
   proved require draft.keeps_ids_of(before.draft.value)
 
-  after = revised(before, draft)
-  if after.revision == before.revision { return after }
+  // Any change makes the last revision stale, and nothing else does.
+  claim if succeeds {
+    result.draft.value == old draft
+      and result.revision == before.revision + if (old draft) == before.draft.value { 0 } else { 1 }
+  }
+
+  if draft == before.draft.value { return before }
+  after = Program { ..revised(before, draft), revision: before.revision + 1 }
   tx.save(access.programs(coach), before, after)
 
   used = Set.of(after.draft.value.sections.map(section => section.phrase_id))

@@ -109,6 +109,12 @@ pub fn Program.splice(self, at: Int, remove: Int, phrases: [Int], from: [Int?] =
   @coach.post("{@path}/splices", @splice_json(at, remove, phrases, from))
 }
 
+// The reply that a splice should get, if this is its preview and it changes the draft.
+pub fn once_saved(preview: Reply) -> Text {
+  revision = preview.int_at("revision")
+  preview.body.replace("\"revision\":{revision},", "\"revision\":{revision + 1},")
+}
+
 pub fn Program.approve(self) -> Reply {
   @coach.post(
     "{@path}/versions",

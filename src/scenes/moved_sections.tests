@@ -2,7 +2,8 @@
 import keys
 import server/scenarios { Reply }
 import ./clients {
-  Program, add_coach, add_phrase, add_program, column, fake_keys, phrase_json, with_server,
+  Program, add_coach, add_phrase, add_program, column, fake_keys, once_saved, phrase_json,
+  with_server,
 }
 
 with scenarios
@@ -36,7 +37,7 @@ test "feedback and accents follow a section that changes places with its mirror 
     expect program.draft().body == before.body
 
     swapped = ann.post("{program.path}/splices", body)
-    expect swapped.status() == 200 and swapped.body == preview.body
+    expect swapped.status() == 200 and swapped.body == once_saved(preview)
     expect_ids(swapped, "3 4 1 2")
     expect feedback_on(program) == ["attached 5.00"]
     expect column(swapped, "accents", "state") == "step_moved"

@@ -4,8 +4,8 @@ import tasks
 import server/scenarios
 import ../samples
 import ./clients {
-  add_coach, add_duet, add_link, add_phrase, add_program, column, fake_keys, phrase_json,
-  with_server,
+  add_coach, add_duet, add_link, add_phrase, add_program, column, fake_keys, once_saved,
+  phrase_json, with_server,
 }
 
 with scenarios
@@ -40,7 +40,7 @@ test "a preview shows what a splice would do, and saves nothing" {
     (before, body) = (program.draft(), program.splice_json(0, 1, [add_phrase(ann, "R>R:2")]))
     preview = ann.post("{program.path}/splices/preview", body)
     expect program.draft().body == before.body
-    expect ann.post("{program.path}/splices", body).body == preview.body
+    expect ann.post("{program.path}/splices", body).body == once_saved(preview)
   })
 }
 
@@ -54,7 +54,7 @@ test "a preview shows the saved revision, which can't approve a later draft" {
     expect preview.int_at("revision") == 2
 
     saved = ann.post("{program.path}/splices", body)
-    expect saved.body == preview.body.replace(`"revision":2,`, `"revision":3,`)
+    expect saved.int_at("revision") == 3 and saved.body == once_saved(preview)
     late = ann.post("{program.path}/versions", `{"revision":2}`)
     expect late.status() == 409 and late.text_at("code") == "stale_revision"
   })
