@@ -45,7 +45,7 @@ pub fn add_skater(coach: TestClient, name: Str) -> Skater {
 }
 
 // Each word is a step in the shorthand of samples.tests. "7=L>R:2" is a step that has the id 7.
-fn steps_json(text: Str) -> Text {
+pub fn steps_json(text: Str) -> Text {
   steps = text.words().map(word => {
     (before, after) = word.cut('=')
     move = json.encode(samples.move(after else before))
