@@ -4,7 +4,8 @@ import json
 import keys
 import server/scenarios { Reply, TestClient, kill, start }
 import ./clients {
-  Program, Skater, add_coach, add_program, add_skater, column, fake_keys, phrase_json, with_server,
+  Program, Skater, add_coach, add_program, add_skater, column, fake_keys, phrase_json, steps_json,
+  with_server,
 }
 
 with scenarios
@@ -264,18 +265,24 @@ fn Phrase.json(self, fields: Str) -> Text {
 fn Phrase.note_ids(edit self, reply: Reply) {
   @id = reply.int_at("id")
   for partner, name in partners {
-    for at in 0..@parts[partner].size { @parts[partner][at].id = reply.int_at("{name}.{at}.id") }
+    for at in 0..@parts[partner].size {
+      edit step = @parts[partner][at]
+      id = reply.int_at("{name}.{at}.id")
+      expect step.id is none or step.id == id
+      step.id = id
+    }
   }
 }
 
 type Pick = Int where 0 <= it <= 5  // It's taken modulo the number of choices.
-type Edit = mirror | drop_first(Pick) | add_last(Pick) | lengthen(Pick) | change_hold(Pick)
+type Edit = mirror | rename | drop_first(Pick) | add_last(Pick) | lengthen(Pick) | change_hold(Pick)
 
 type Action =
   | splice(at: Pick, removes: Bool, phrase: Pick?, is_mirrored: Bool)
   | swap(at: Pick)
   | move(at: Pick, to: Pick, turns: Bool)
   | rewrite(phrase: Pick, change: Edit)
+  | rewrite_briefly(phrase: Pick, change: Edit)
   | comment(partner: Pick, step: Pick)
   | accent(partner: Pick, step: Pick)
   | music(length: Pick?)
@@ -284,16 +291,19 @@ type Action =
   | take_over(partner: Pick)
   | crash
 
-fn Model.rewrite(edit self, index: Int, change: Edit) {
+// A brief edit leaves out each partner whose steps it doesn't change.
+fn Model.rewrite(edit self, index: Int, change: Edit, is_brief: Bool = false) {
+  before = @phrases[index].parts
   edit phrase = @phrases[index]
   path = "/phrases/{phrase.id}"
-  revision = "\"revision\":{@coach.get(path).int_at("revision")}"
+  var fields = "\"revision\":{@coach.get(path).int_at("revision")}"
   match change {
     :mirror => {
       phrase.parts = phrase.parts.map(part => part.map(flipped))
-      expect @coach.post("{path}/mirror", "\{{revision}}").status() == 200
+      expect @coach.post("{path}/mirror", "\{{fields}}").status() == 200
       return
     }
+    :rename => fields += `,"name":"b"`
     :drop_first(who) => if phrase.parts[who % 2].size > 1 { _ = phrase.parts[who % 2].remove(0) }
     :add_last(who) => {
       edit part = phrase.parts[who % 2]
@@ -307,7 +317,14 @@ fn Model.rewrite(edit self, index: Int, change: Edit) {
     }
   }
 
-  phrase.note_ids(@coach.put(path, phrase.json(revision)))
+  for partner, name in partners {
+    if is_brief and phrase.parts[partner] == before[partner] { continue }
+    fields += ",\"{name}\":{steps_json(shorthand(phrase.parts[partner]))}"
+  }
+
+  reply = @coach.put(path, "\{{fields}}")
+  expect reply.status() == 200
+  phrase.note_ids(reply)
 }
 
 fn Model.sent(self, use: Use) -> Int {
@@ -349,6 +366,7 @@ fn Model.act(edit self, which: Int, action: Action) {
       expect dance.server.splice(min(at, to), passage.size, sent, from).status() == 200
     }
     :rewrite(phrase, change) => @rewrite(phrase % 2, change)
+    :rewrite_briefly(phrase, change) => @rewrite(phrase % 2, change, is_brief: true)
     :comment(who, pick) => if @pick_step(dance, who % 2, pick) is some((placed, step_id)) {
       id = dance.server.comment(@coach, partners[who % 2], step_id).int_at("id")
       dance.notes.push(Note { id, place: placed.place, approvals: dance.versions.size })
@@ -515,4 +533,17 @@ test "the server agrees with the model as a draft meets and misses its music" {
   with_server(() => {
     expect play(changes.map(action => (false, action))).dances[0].versions.size == 3
   })
+}
+
+// The first program has one phrase twice, and this turns one of those uses round.
+test "the server agrees with the model as edits leave out either partner, or both" {
+  edits: List<Action> = [
+    :splice(1, true, 0, true),
+    :rewrite_briefly(0, :rename),
+    :rewrite_briefly(0, :add_last(0)),
+    :rewrite_briefly(0, :lengthen(1)),
+    :rewrite_briefly(0, :drop_first(0)),
+  ]
+
+  with_server(() => { _ = play(edits.map(action => (false, action))) })
 }
