@@ -25,11 +25,12 @@ None.
 14. A skater who starts from what they learned, takes out each `dropped` step and each `was`, and
     puts in each step to relearn, has exactly the new moves on the new beats. A step that's still in
     the program is never `dropped`.
-15. Leaving a partner out of a request never removes their skater.
+15. Leaving a partner out of a request never removes their skater or their steps.
 16. No reply shows a revision that hasn't been saved.
 
 ## Other rules
 - A phrase needs a step for each partner, and its own steps must connect. Its partners' beats may differ.
+- An edit that sends null for a partner's steps gets 400, as an empty list does.
 - A step's beats are above 0 and at most 64, with up to two decimal places.
 - Mirroring swaps left and right in a step's foot, direction, hold and name. It goes by the name
   alone, whichever foot the step is on, and changes no other name and no feedback.
@@ -41,7 +42,7 @@ None.
 - Mirroring can take a step's name past 100 characters, since "right" is longer than "left". An edit
   may send such a name back, if one of that partner's steps in the phrase has it already.
 - A mirrored section that was saved before names were mirrored keeps its names until it's next
-  spliced in, or its phrase is next edited or mirrored.
+  spliced in, or its phrase is next edited or mirrored. An edit that only renames the phrase counts.
 - A passage is a run of whole phrases. To change part of one in a single program, the coach copies
   it, edits the copy and splices that in. The steps that the copy keeps are still the same steps.
 - A section that's named by a `from`, and the phrase that names it, take no part in the next two

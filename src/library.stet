@@ -191,20 +191,33 @@ fn save(edit tx: Tx, coach: Coach, before: Entry, after: Entry) -> PhraseView {
   show(coach, edit tx, before.id)
 }
 
+// What's left out stays as it is. A partner's steps can't be null, since they can't be cleared.
 data Rewritten is Json {
   revision: Int,
   name: Name? = none,
   is_link: Bool? = none,
-  lead: SentPart,
-  follow: SentPart,
+  lead: SentPart?? = none,
+  follow: SentPart?? = none,
+}
+
+fn rewritten_part(edit tx: Tx, partner: Partner, sent: SentPart??, known: Part) -> Part {
+  given = sent else return known
+  accept_part(edit tx, partner, error.check_field(partner.name, given, "is null"), known)
 }
 
 fn rewrite(coach: Coach, edit tx: Tx, id: Int, sent: Rewritten) -> PhraseView {
+  // A partner who's left out keeps their steps, with their ids.
+  claim before save(_, _, stored, edited) {
+    (was, now) = (stored.steps.value.parts, edited.steps.value.parts)
+    (if sent.lead is none { now.lead == was.lead })
+      and (if sent.follow is none { now.follow == was.follow })
+  }
+
   entry = find_to_change(edit tx, coach, id, sent.revision)
   known = entry.steps.value.parts
   parts = Pair {
-    lead: accept_part(edit tx, :lead, sent.lead, known.lead),
-    follow: accept_part(edit tx, :follow, sent.follow, known.follow),
+    lead: rewritten_part(edit tx, :lead, sent.lead, known.lead),
+    follow: rewritten_part(edit tx, :follow, sent.follow, known.follow),
   }
 
   save(edit tx, coach, entry, Entry {

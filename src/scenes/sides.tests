@@ -233,6 +233,15 @@ test "a mirrored section that was saved with its old names keeps them until it's
   })
 }
 
+test "such a section gets its new names even from an edit that leaves its steps out" {
+  with_server(() => {
+    ann = add_coach("ann")
+    program = old_program(ann)
+    expect ann.put("/phrases/1", `{"revision":1,"name":"Opening"}`).status() == 200
+    expect names(program.draft(), "steps.") == ("RFO edge", "RFO edge")
+  })
+}
+
 test "such a section gets its new names when its phrase is edited or mirrored" {
   is_edited = each(true, false)
   with_server(() => {
