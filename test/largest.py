@@ -112,6 +112,21 @@ def exercise():
         assert (timed["music_beats"], timed["status"]) == (beats, status)
     whole = {"revision": 9, "at": 0, "remove": 200, "insert": backward}
     assert len(call(coach, "POST", f"{path}/splices/fits", whole)["fits"]) == 1
+
+    # Renaming the phrase changes none of the drafts that use it.
+    used_by = call(coach, "GET", url)["used_by"]
+    assert call(coach, "PUT", url, {"revision": 4, "name": NAME[1:]})["used_by"] == used_by
+
+    # Every step is replaced by its twin. Without the last section, only its steps would be listed.
+    call(coach, "POST", f"{path}/splices", {"revision": 9, "at": 0, "remove": 200})
+    same = call(coach, "POST", f"{path}/splices", {"revision": 10, "at": 0, "insert": everything})
+    assert same["since_approval"]["lead"] == {"relearn": [], "dropped": []}
+    last = {"revision": 11, "at": 199, "remove": 1}
+    shorter = call(coach, "POST", f"{path}/splices/preview", last)
+    told = shorter["since_approval"]["follow"]
+    assert (shorter["revision"], told["relearn"], len(told["dropped"])) == (11, [], 5)
+
+    assert call(coach, "PUT", f"{path}/skaters", {"lead_id": None})["follow_id"] == follow["id"]
     call(coach, "DELETE", path)
 
 
