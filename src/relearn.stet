@@ -85,18 +85,16 @@ pub spec fn tells(relearn: [Lesson], dropped: [Timed], learned: [Timed], now: [T
 
   if is_same_part { return relearn.is_empty() and dropped.is_empty() }
 
-  lessons_are_right = (every each in relearn {
-    now.has(each.step) and has_its_reason(each, learned)
-  })
-    and every step in now {
-      differs = any was in learned { was.id == step.id and was != step }
-      relearn.any(each => each.step == step) == (differs or is_unmatched(step, now, learned))
-    }
+  has_reasons = every each in relearn { now.has(each.step) and has_its_reason(each, learned) }
+  lists_lessons = every step in now {
+    differs = any was in learned { was.id == step.id and was != step }
+    relearn.any(each => each.step == step) == (differs or is_unmatched(step, now, learned))
+  }
 
-  drops_are_right = (every was in dropped { learned.has(was) })
+  lists_drops = (every was in dropped { learned.has(was) })
     and every was in learned { dropped.has(was) == is_unmatched(was, learned, now) }
 
-  lessons_are_right and drops_are_right
+  has_reasons and lists_lessons and lists_drops
 }
 
 pub fn compare(learned: [Timed], now: [Timed]) -> Changes {
