@@ -83,6 +83,12 @@ pub fn add_program(coach: TestClient, phrases: [Int]) -> Program {
   program
 }
 
+// Adds a coach, Ann, with a program that has these steps as its one phrase.
+pub fn new_program(steps: Str) -> Program {
+  ann = add_coach("ann")
+  add_program(ann, [add_phrase(ann, steps)])
+}
+
 pub fn Program.draft(self) -> Reply { @coach.get("{@path}/draft") }
 
 data Inserted is json.Json { phrase_id: Int, is_mirrored: Bool, from: Int? }
@@ -131,6 +137,10 @@ pub fn Program.set_skaters(self, lead: Int, follow: Int) -> Reply {
 
 pub fn Program.clear_skaters(self) -> Reply {
   @coach.put("{@path}/skaters", `{"lead_id":null,"follow_id":null}`)
+}
+
+pub fn Program.learn(self, skater: Skater, version: Int = 1) -> Reply {
+  skater.client.put("{@path}/learned", json.object().put("version", version).finish())
 }
 
 pub fn Program.comment(self, author: TestClient, partner: Str, step_id: Int) -> Reply {

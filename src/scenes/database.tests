@@ -4,7 +4,8 @@ import sql
 import server/db
 import server/scenarios
 import server/test_db
-import ./clients { Program, add_coach, add_phrase, add_program, add_skater, fake_keys, with_server }
+import ./clients { add_coach, add_phrase, add_skater, fake_keys, new_program, with_server }
+import ./couples { add_couple }
 
 with scenarios
 with Keys, keys.KeyChecks = fake_keys()
@@ -17,23 +18,10 @@ fn is_refused(statement: sql.Statement) -> Bool {
   false
 }
 
-// Ann's program has a version that both its skaters have learned.
-fn learned_program() -> Program {
-  ann = add_coach("ann")
-  skaters = ["scott", "tess"].map(name => add_skater(ann, name))
-  program = add_program(ann, [add_phrase(ann, "L>R:1")])
-  _ = (program.set_skaters(skaters[0].id, skaters[1].id), program.approve())
-  for skater in skaters {
-    expect skater.client.put("{program.path}/learned", `{"version":1}`).status() == 204
-  }
-
-  program
-}
-
 test "the database doesn't let a skater inherit what another learned" {
   with_server(() => {
-    program = learned_program()
-    spare = add_skater(program.coach, "charlie").id
+    couple = add_couple(new_program("L>R:1")).approved().learned()
+    spare = add_skater(couple.coach, "charlie").id
     expect is_refused("update program set lead_id = {spare}")
     expect is_refused("update program set follow_id = {spare}")
     expect not is_refused("update program set follow_id = {spare}, follow_learned = null")
@@ -42,7 +30,7 @@ test "the database doesn't let a skater inherit what another learned" {
 
 test "the database doesn't let a skater have learned a version that isn't approved" {
   with_server(() => {
-    _ = learned_program()
+    _ = add_couple(new_program("L>R:1")).approved().learned()
     expect is_refused("update program set lead_learned = 2")
     expect is_refused("update program set follow_learned = 2")
     expect is_refused("update program set latest_version = null")
@@ -51,7 +39,7 @@ test "the database doesn't let a skater have learned a version that isn't approv
 
 test "the database only lets a version be deleted with its program" {
   with_server(() => {
-    program = learned_program()
+    program = add_couple(new_program("L>R:1")).approved().learned().program
     expect is_refused("delete from version")
     expect program.coach.delete(program.path).status() == 204
     expect test_db.rows("select number from version").is_empty()
@@ -60,7 +48,7 @@ test "the database only lets a version be deleted with its program" {
 
 test "the database doesn't let a program use another coach's skater or phrase" {
   with_server(() => {
-    _ = learned_program()
+    _ = add_couple(new_program("L>R:1")).approved().learned()
     bo = add_coach("bo")
     (stranger, theirs) = (add_skater(bo, "gabi").id, add_phrase(bo, "L>R:1"))
     expect is_refused("update program set lead_id = {stranger}, lead_learned = null")

@@ -1,35 +1,33 @@
 // What people mustn't be able to tell, even from a count or a refusal.
 import keys
-import server/scenarios { TestClient }
+import server/scenarios
 import server/two_worlds
 import ./clients {
-  Program, add_coach, add_duet, add_program, add_skater, admin, column, fake_keys, with_server,
+  add_coach, add_duet, add_program, add_skater, admin, column, fake_keys, with_server,
 }
+import ./couples { Couple, add_couple }
 
 with scenarios
 with Keys, keys.KeyChecks = fake_keys()
 
-data Rink { program: Program, skaters: List<TestClient>, feedback_id: Int }
-
-fn approved_program() -> Rink {
+// A program with an accent and a piece of feedback, for outsiders not to learn of.
+fn marked_program() -> Couple {
   ann = add_coach("ann")
-  (scott, tess) = (add_skater(ann, "scott"), add_skater(ann, "tess"))
-  program = add_program(ann, [add_duet(ann, "L>R:1 R>L:1", "r>r:2")])
-  _ = (program.set_skaters(scott.id, tess.id), program.set_accents([(2, 2)]), program.approve())
-  feedback_id = program.comment(ann, "follow", 1).int_at("id")
-  Rink { program, skaters: [scott.client, tess.client], feedback_id }
+  couple = add_couple(add_program(ann, [add_duet(ann, "L>R:1 R>L:1", "r>r:2")]))
+  _ = (couple.program.set_accents([(2, 2)]), couple.approved())
+  _ = couple.program.comment(ann, "follow", 1)
+  couple
 }
 
 // Both drafts are ready to approve, since skaters are shown the status.
 test "skaters can't tell how the draft has changed since its approval" {
   set_time_limit(10m)
   two_worlds.run(with_server, worlds => {
-    Rink { program, skaters, .. } = approved_program()
-    ann = program.coach
+    Couple { coach: ann, program, lead, follow } = marked_program()
     (short, long) = (add_duet(ann, "L>L:1", "r>r:1"), add_duet(ann, "R>L:3", "l>r:1 r>r:2"))
     _ = worlds.secretly_either(
       owner: ann,
-      outsiders: skaters,
+      outsiders: [lead.client, follow.client],
       () => {
         _ = program.splice(1, 0, [short])
         program.comment(ann, "lead", 3)
@@ -45,7 +43,8 @@ test "skaters can't tell how the draft has changed since its approval" {
 
 test "to all but its coach and its skaters, a program looks like one that was deleted" {
   with_server(() => {
-    Rink { program, feedback_id, .. } = approved_program()
+    program = marked_program().program
+    feedback_id = program.coach.get("{program.path}/feedback").int_at("items.0.id")
     outsiders = [add_skater(program.coach, "meryl").client, add_coach("bo"), admin()]
     var requests: List<(Text, Text, Text)> = [
       ("PUT", "/skaters", "\{}"),
@@ -88,10 +87,10 @@ test "to all but its coach and its skaters, a program looks like one that was de
 
 test "feedback on a step that the draft has changed shows skaters the move that it was written for" {
   with_server(() => {
-    Rink { program, skaters, .. } = approved_program()
+    Couple { program, follow, .. } = marked_program()
     phrase = program.draft().int_at("sections.0.phrase_id")
     _ = (program.splice(0, 1, [-phrase]), program.comment(program.coach, "follow", 1))
-    listed = skaters[1].get("{program.path}/feedback")
+    listed = follow.client.get("{program.path}/feedback")
     expect column(listed, "items", "state") == "attached step_changed"
     expect column(listed, "items", "written_for.start.foot") == "right left"
     expect column(listed, "items", "step.move.start.foot") == "right right"

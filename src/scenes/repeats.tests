@@ -1,9 +1,8 @@
 // What skaters are told when a program has the same move more than once.
 import keys
 import server/scenarios { Reply }
-import ./clients {
-  Program, Skater, add_coach, add_phrase, add_program, add_skater, fake_keys, with_server,
-}
+import ./clients { add_coach, add_phrase, add_program, fake_keys, with_server }
+import ./couples { Couple, add_couple }
 
 with scenarios
 with Keys, keys.KeyChecks = fake_keys()
@@ -12,18 +11,10 @@ with Keys, keys.KeyChecks = fake_keys()
 const roll = 1
 const twizzle = 2
 
-data Couple { program: Program, skaters: List<Skater> }
-
 fn couple_who_learned(phrases: [Int]) -> Couple {
   ann = add_coach("ann")
   expect add_phrase(ann, "Lh>Lh:2:roll") == roll and add_phrase(ann, "Lh>Lh:2:twizzle") == twizzle
-  (program, skaters) = (add_program(ann, phrases), [add_skater(ann, "al"), add_skater(ann, "bea")])
-  _ = (program.set_skaters(skaters[0].id, skaters[1].id), program.approve())
-  for skater in skaters {
-    expect skater.client.put("{program.path}/learned", `{"version":1}`).status() == 204
-  }
-
-  Couple { program, skaters }
+  add_couple(add_program(ann, phrases)).approved().learned()
 }
 
 // Step 3 on beat 1 is "3@1".
@@ -50,9 +41,9 @@ fn listed(reply: Reply, part: Str) -> Text {
 fn Couple.expect_told(self, expected: Str) {
   draft = @program.draft()
   expect @program.approve().status() == 201
-  for at, part in ["lead", "follow"] {
+  for part in ["lead", "follow"] {
     expect listed(draft, "since_approval.{part}") == expected
-    expect listed(@skaters[at].client.get("{@program.path}/changes"), part) == expected
+    expect listed(@skater(part).client.get("{@program.path}/changes"), part) == expected
   }
 }
 
