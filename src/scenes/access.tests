@@ -7,9 +7,8 @@ import server/scenarios
 import server/test_db
 import ../database
 import ../main
-import ./clients {
-  add_coach, add_link, add_phrase, add_program, add_skater, fake_keys, named, phrase_json,
-}
+import ./clients { add_coach, add_link, add_program, add_skater, fake_keys, named, phrase_json }
+import ./couples { cast }
 
 with scenarios
 with Keys, keys.KeyChecks = fake_keys()
@@ -42,12 +41,9 @@ fn set_up_coach(name: Str) -> Customer {
   _ = (coach.post("/phrases/{turn}/copies", named(name)), add_link(coach, "L>R:1"))
 
   program = add_program(coach, [turn, -turn])
-  _ = program.set_music("4")
-  _ = (program.set_skaters(lead.id, follow.id), program.set_accents([(3, 2)]), program.approve())
+  _ = (program.set_music("4"), program.set_accents([(3, 2)]))
+  _ = cast(program, lead, follow).approved().learned()
   _ = (program.comment(coach, "lead", 1), program.comment(follow.client, "follow", 2))
-  for skater in [lead, follow] {
-    _ = skater.client.put("{program.path}/learned", `{"version":1}`)
-  }
 
   _ = coach.post("{program.path}/splices/preview", program.splice_json(1, 1, [turn], [1]))
   timed = program.splice_json(1, 1, [turn], [1]).replace(`"at"`, `"start_on":4,"resume_on":6,"at"`)

@@ -3,8 +3,9 @@ import keys
 import tasks
 import server/scenarios
 import ./clients {
-  add_coach, add_phrase, add_program, add_skater, column, fake_keys, phrase_json, with_server,
+  add_coach, add_phrase, add_program, column, fake_keys, new_program, phrase_json, with_server,
 }
+import ./couples { Couple, add_couple, cast }
 
 with scenarios
 with Keys, keys.KeyChecks = fake_keys()
@@ -81,51 +82,45 @@ test "feedback stays with a section when its mirror image is put in front of it"
 
 test "a skater sees feedback against the approved steps" {
   with_server(() => {
-    ann = add_coach("ann")
-    (tess, program) = (add_skater(ann, "tess"), add_program(ann, [add_phrase(ann, "L>R:1")]))
-    _ = program.set_skaters(add_skater(ann, "scott").id, tess.id)
-    expect program.comment(tess.client, "follow", 1).text_at("code") == "no_such_step"
+    Couple { coach, program, follow, .. } = add_couple(new_program("L>R:1"))
+    expect program.comment(follow.client, "follow", 1).text_at("code") == "no_such_step"
     _ = program.approve()
-    expect program.comment(tess.client, "follow", 1).int_at("author_id") == tess.id
+    expect program.comment(follow.client, "follow", 1).int_at("author_id") == follow.id
 
-    _ = program.splice(0, 1, [add_phrase(ann, "R>L:1")])
-    _ = program.comment(ann, "follow", 2)
+    _ = program.splice(0, 1, [add_phrase(coach, "R>L:1")])
+    _ = program.comment(coach, "follow", 2)
     list = "{program.path}/feedback"
-    expect column(tess.client.get(list), "items", "state") == "attached"
+    expect column(follow.client.get(list), "items", "state") == "attached"
     _ = program.approve()
-    expect column(tess.client.get(list), "items", "state") == "set_aside attached"
+    expect column(follow.client.get(list), "items", "state") == "set_aside attached"
   })
 }
 
 test "a skater deletes their own feedback, and the coach anyone's" {
   with_server(() => {
-    ann = add_coach("ann")
-    (tess, program) = (add_skater(ann, "tess"), add_program(ann, [add_phrase(ann, "L>R:1")]))
-    _ = (program.set_skaters(add_skater(ann, "scott").id, tess.id), program.approve())
-    paths = [ann, tess.client, tess.client].map(author => {
+    Couple { coach, program, follow, .. } = add_couple(new_program("L>R:1")).approved()
+    paths = [coach, follow.client, follow.client].map(author => {
       "{program.path}/feedback/{program.comment(author, "lead", 1).int_at("id")}"
     })
 
-    expect tess.client.delete(paths[0]).status() == 404
-    expect tess.client.delete(paths[1]).status() == 204
+    expect follow.client.delete(paths[0]).status() == 404
+    expect follow.client.delete(paths[1]).status() == 204
     expect add_coach("bo").delete(paths[2]).status() == 404
-    expect ann.delete(paths[2]).status() == 204
-    expect ann.get("{program.path}/feedback").int_at("items.size") == 1
+    expect coach.delete(paths[2]).status() == 204
+    expect coach.get("{program.path}/feedback").int_at("items.size") == 1
   })
 }
 
 test "feedback is only deleted through its own program" {
   with_server(() => {
     ann = add_coach("ann")
-    (scott, tess, turn) =
-      (add_skater(ann, "scott"), add_skater(ann, "tess"), add_phrase(ann, "L>R:1"))
+    turn = add_phrase(ann, "L>R:1")
     programs = List.filled_by(3, _ => add_program(ann, [turn]))
-    for program in programs {
-      _ = (program.set_skaters(scott.id, tess.id), program.approve())
-    }
+    Couple { lead, follow, .. } = add_couple(programs[0]).approved()
+    for program in programs[1..] { _ = cast(program, lead, follow).approved() }
 
-    id = programs[1].comment(tess.client, "follow", 1).int_at("id")
-    for client in [ann, tess.client] {
+    id = programs[1].comment(follow.client, "follow", 1).int_at("id")
+    for client in [ann, follow.client] {
       for at in [0, 2] {
         expect client.delete("{programs[at].path}/feedback/{id}").status() == 404
       }
@@ -137,11 +132,10 @@ test "feedback is only deleted through its own program" {
 
 test "feedback has from 1 to 2,000 characters" {
   with_server(() => {
-    ann = add_coach("ann")
-    program = add_program(ann, [add_phrase(ann, "L>R:1")])
+    program = new_program("L>R:1")
     for (size, status) in [(0, 400), (2000, 201), (2001, 400)] {
       body = json.object().put("partner", "lead").put("step_id", 1).put("text", "é".repeat(size))
-      expect ann.post("{program.path}/feedback", body.finish()).status() == status
+      expect program.coach.post("{program.path}/feedback", body.finish()).status() == status
     }
   })
 }

@@ -3,8 +3,9 @@ import json
 import keys
 import server/scenarios { Reply, TestClient }
 import ./clients {
-  Program, add_coach, add_program, add_skater, column, fake_keys, named, phrase_json, with_server,
+  Program, add_coach, add_program, column, fake_keys, named, phrase_json, with_server,
 }
+import ./couples { add_couple }
 
 with scenarios
 with Keys, keys.KeyChecks = fake_keys()
@@ -202,10 +203,8 @@ test "a search is refused just as its preview is" {
       expect library.ask(program, 1, 1, "X", beats).status() == 400
     }
 
-    tess = add_skater(library.coach, "tess")
-    _ = program.set_skaters(add_skater(library.coach, "scott").id, tess.id)
-    expect tess.client.post("{program.path}/splices/fits", program.splice_json(1, 1, x)).status()
-      == 403
+    skater = add_couple(program).follow.client
+    expect skater.post("{program.path}/splices/fits", program.splice_json(1, 1, x)).status() == 403
   })
 }
 

@@ -3,9 +3,8 @@
 import keys
 import tasks
 import server/scenarios { set_peer, wait }
-import ./clients {
-  add_coach, add_phrase, add_program, add_skater, column, fake_keys, named, with_server,
-}
+import ./clients { add_coach, add_phrase, add_program, column, fake_keys, named, with_server }
+import ./couples { Couple, add_couple }
 
 with scenarios
 with Keys, keys.KeyChecks = fake_keys()
@@ -13,10 +12,9 @@ with Keys, keys.KeyChecks = fake_keys()
 test "an edit of a shared phrase is saved though a skater keeps marking a version as learned" {
   with_server(() => {
     ann = add_coach("ann")
-    (tess, turn) = (add_skater(ann, "tess"), add_phrase(ann, "L>R:1"))
+    turn = add_phrase(ann, "L>R:1")
     programs = List.filled_by(20, _ => add_program(ann, [turn]))
-    last = programs[19]
-    _ = (last.set_skaters(add_skater(ann, "scott").id, tess.id), last.approve())
+    Couple { program: last, follow, .. } = add_couple(programs[19]).approved()
 
     set_peer("sql", :slow(100ms))
     statuses = tasks.map_index(30, at => {
@@ -25,7 +23,7 @@ test "an edit of a shared phrase is saved though a skater keeps marking a versio
       }
 
       wait(1s * at)
-      tess.client.put("{last.path}/learned", `{"version":1}`).status()
+      last.learn(follow).status()
     })
 
     expect statuses == [200] + List.filled(29, 204)
@@ -47,12 +45,11 @@ test "a long edit is saved whatever else is being written, and so are those writ
   other = each(Other.all)
   with_server(() => {
     (ann, bo) = (add_coach("ann"), add_coach("bo"))
-    (scott, tess) = (add_skater(ann, "scott"), add_skater(ann, "tess"))
     (turn, glide, theirs) =
       (add_phrase(ann, "L>L:1"), add_phrase(ann, "L>L:2"), add_phrase(bo, "L>L:1"))
     programs = List.filled_by(20, _ => add_program(ann, [turn]))
-    (last, apart, far) = (programs[19], add_program(ann, [glide]), add_program(bo, [theirs]))
-    _ = (last.set_skaters(scott.id, tess.id), last.approve())
+    (apart, far) = (add_program(ann, [glide]), add_program(bo, [theirs]))
+    Couple { program: last, lead, follow, .. } = add_couple(programs[19]).approved()
 
     set_peer("sql", :slow(100ms))
     _ = tasks.all(
@@ -62,9 +59,9 @@ test "a long edit is saved whatever else is being written, and so are those writ
       () => for round in 1..=20 {
         wait(1s)
         (reply, status) = match other {
-          :learning => (tess.client.put("{last.path}/learned", `{"version":1}`), 204)
-          :casting => (last.set_skaters(scott.id, tess.id), 200)
-          :commenting => (last.comment(tess.client, "follow", 1), 201)
+          :learning => (last.learn(follow), 204)
+          :casting => (last.set_skaters(lead.id, follow.id), 200)
+          :commenting => (last.comment(follow.client, "follow", 1), 201)
           :approving => {
             _ = apart.set_accents([(round, 1)])
             (apart.approve(), 201)

@@ -394,8 +394,7 @@ fn Model.act(edit self, which: Int, action: Action) {
     }
     :learn(who, pick) => {
       version = dance.versions.size - pick % dance.versions.size
-      body = json.object().put("version", version).finish()
-      expect dance.skaters[who % 2].client.put("{dance.server.path}/learned", body).status() == 204
+      expect dance.server.learn(dance.skaters[who % 2], version).status() == 204
       dance.learned[who % 2] = version
     }
     :take_over(who) => {

@@ -1,8 +1,9 @@
 import keys
 import server/scenarios
 import ./clients {
-  Program, add_coach, add_phrase, add_program, add_skater, fake_keys, named, send, with_server,
+  Program, add_coach, add_phrase, add_program, fake_keys, named, send, with_server,
 }
+import ./couples { add_couple }
 
 with scenarios
 with Keys, keys.KeyChecks = fake_keys()
@@ -43,8 +44,7 @@ test "a length that's out of range, left out, stale or a skater's changes nothin
   with_server(() => {
     program = three_glides()
     (ann, path) = (program.coach, "{program.path}/music")
-    tess = add_skater(ann, "tess")
-    _ = program.set_skaters(add_skater(ann, "scott").id, tess.id)
+    skater = add_couple(program).follow.client
     for beats in ["0.01", "64000"] { expect program.set_music(beats).status() == 200 }
 
     before = program.draft()
@@ -54,7 +54,7 @@ test "a length that's out of range, left out, stale or a skater's changes nothin
 
     expect ann.put(path, `{"revision":5}`).status() == 400
     expect ann.put(path, `{"revision":4,"beats":24}`).text_at("code") == "stale_revision"
-    expect tess.client.put(path, `{"revision":5,"beats":24}`).status() == 403
+    expect skater.put(path, `{"revision":5,"beats":24}`).status() == 403
     expect before.int_at("revision") == 5 and program.draft().body == before.body
   })
 }

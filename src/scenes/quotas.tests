@@ -5,6 +5,7 @@ import server/scenarios
 import ./clients {
   add_coach, add_duet, add_phrase, add_program, add_skater, fake_keys, named, send, with_server,
 }
+import ./couples { Couple, add_couple }
 
 with scenarios
 with Keys, keys.KeyChecks = fake_keys()
@@ -46,9 +47,9 @@ test "a program may have 1,000 versions" {
 test "each author may leave 1,000 pieces of feedback in each program" {
   with_server(() => {
     ann = add_coach("ann")
-    (tess, turn) = (add_skater(ann, "tess"), add_phrase(ann, "L>R:1"))
-    (program, other) = (add_program(ann, [turn]), add_program(ann, [turn]))
-    _ = (program.set_skaters(add_skater(ann, "scott").id, tess.id), program.approve())
+    turn = add_phrase(ann, "L>R:1")
+    Couple { program, follow, .. } = add_couple(add_program(ann, [turn])).approved()
+    other = add_program(ann, [turn])
     _ = program.comment(ann, "lead", 1)
     send("""
       insert into feedback (program_id, author_id, partner, step_id, written_for, text)
@@ -58,7 +59,7 @@ test "each author may leave 1,000 pieces of feedback in each program" {
 
     expect program.comment(ann, "lead", 1).status() == 201
     expect program.comment(ann, "lead", 1).text_at("code") == "quota"
-    expect program.comment(tess.client, "follow", 1).status() == 201
+    expect program.comment(follow.client, "follow", 1).status() == 201
     expect other.comment(ann, "lead", 1).status() == 201
   })
 }

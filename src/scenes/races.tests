@@ -5,9 +5,10 @@ import tasks
 import server/scenarios { Reply, set_peer, wait }
 import server/test_db
 import ./clients {
-  add_coach, add_phrase, add_program, add_skater, admin, column, fake_keys, named, send,
-  with_server,
+  add_coach, add_phrase, add_program, add_skater, admin, column, fake_keys, named, new_program,
+  send, with_server,
 }
+import ./couples { Couple, add_couple }
 
 with scenarios
 with Keys, keys.KeyChecks = fake_keys()
@@ -61,13 +62,11 @@ test "a phrase that's mirrored at any point in a splice isn't left stale in the 
 test "feedback from a skater who's just losing the program is saved or gets 404" {
   (head_start, is_deleted) = (each(-4..=4), each(false, true))
   with_server(() => {
-    ann = add_coach("ann")
-    (tess, program) = (add_skater(ann, "tess"), add_program(ann, [add_phrase(ann, "L>R:1")]))
-    _ = (program.set_skaters(add_skater(ann, "scott").id, tess.id), program.approve())
+    Couple { coach, program, follow, .. } = add_couple(new_program("L>R:1")).approved()
     statuses = overlap(
       head_start,
-      () => program.comment(tess.client, "follow", 1),
-      () => if is_deleted { ann.delete(program.path) } else { program.clear_skaters() },
+      () => program.comment(follow.client, "follow", 1),
+      () => if is_deleted { coach.delete(program.path) } else { program.clear_skaters() },
     )
 
     expect statuses[0] is 201 | 404 and statuses[1] == if is_deleted { 204 } else { 200 }
@@ -79,27 +78,22 @@ test "feedback from a skater who's just losing the program is saved or gets 404"
 test "a skater can mark a version as learned just as the partners change parts" {
   head_start = each(-4..=4)
   with_server(() => {
-    ann = add_coach("ann")
-    (scott, tess) = (add_skater(ann, "scott"), add_skater(ann, "tess"))
-    program = add_program(ann, [add_phrase(ann, "L>R:1")])
-    _ = (program.set_skaters(scott.id, tess.id), program.approve())
+    Couple { coach, program, lead, follow } = add_couple(new_program("L>R:1")).approved()
     statuses = overlap(
       head_start,
-      () => tess.client.put("{program.path}/learned", `{"version":1}`),
-      () => program.set_skaters(tess.id, scott.id),
+      () => program.learn(follow),
+      () => program.set_skaters(follow.id, lead.id),
     )
     expect statuses == [204, 200]
-    expect ann.get("{program.path}/changes").int_at("follow.relearn.size") == 1
+    expect coach.get("{program.path}/changes").int_at("follow.relearn.size") == 1
   })
 }
 
 test "of two requests for the last place under a limit, one is refused" {
   is_feedback = each(false, true)
   with_server(() => {
-    ann = add_coach("ann")
-    (tess, program) = (add_skater(ann, "tess"), add_program(ann, [add_phrase(ann, "L>R:1")]))
-    _ = (program.set_skaters(add_skater(ann, "scott").id, tess.id), program.approve())
-    _ = program.comment(tess.client, "follow", 1)
+    Couple { coach, program, follow, .. } = add_couple(new_program("L>R:1")).approved()
+    _ = program.comment(follow.client, "follow", 1)
     send("""
       insert into account (name, role, coach_id)
       select name, role, coach_id from account, generate_series(1, 997) where name = 'tess'
@@ -114,14 +108,14 @@ test "of two requests for the last place under a limit, one is refused" {
     statuses = if is_feedback {
       overlap(
         0,
-        () => program.comment(tess.client, "lead", 1),
-        () => program.comment(tess.client, "lead", 1),
+        () => program.comment(follow.client, "lead", 1),
+        () => program.comment(follow.client, "lead", 1),
       )
     } else {
       overlap(
         0,
-        () => ann.post("/skaters", named("meryl")),
-        () => ann.post("/skaters", named("gabi")),
+        () => coach.post("/skaters", named("meryl")),
+        () => coach.post("/skaters", named("gabi")),
       )
     }
 
@@ -132,12 +126,11 @@ test "of two requests for the last place under a limit, one is refused" {
 test "an approval that races a change of music is never of the wrong length" {
   head_start = each(-4..=4)
   with_server(() => {
-    ann = add_coach("ann")
-    program = add_program(ann, [add_phrase(ann, "L>R:1")])
+    program = new_program("L>R:1")
     statuses = overlap(
       head_start,
-      () => ann.post("{program.path}/versions", `{"revision":2}`),
-      () => ann.put("{program.path}/music", `{"revision":2,"beats":2}`),
+      () => program.coach.post("{program.path}/versions", `{"revision":2}`),
+      () => program.coach.put("{program.path}/music", `{"revision":2,"beats":2}`),
     )
     expect statuses == [201, 200] or statuses == [409, 200]
     expect program.draft().text_at("status") == "unfinished"

@@ -3,22 +3,22 @@ import keys
 import server/scenarios { Reply }
 import ../pair { Pair, Partner, each_partner }
 import ./clients {
-  Program, Skater, add_coach, add_duet, add_phrase, add_program, add_skater, column, fake_keys,
+  Program, Skater, add_coach, add_duet, add_program, add_skater, column, fake_keys, new_program,
   with_server,
 }
+import ./couples { Couple, add_couple }
 
 with scenarios
 with Keys, keys.KeyChecks = fake_keys()
 
 test "a skater sees the versions of a program for as long as they skate it, and never its draft" {
   with_server(() => {
-    ann = add_coach("ann")
-    (tess, scott) = (add_skater(ann, "tess"), add_skater(ann, "scott"))
-    program = add_program(ann, [add_phrase(ann, "L>R:1")])
+    program = new_program("L>R:1")
+    (tess, scott) = (add_skater(program.coach, "tess"), add_skater(program.coach, "scott"))
     _ = program.approve()
-    cast = program.set_skaters(scott.id, tess.id)
-    expect cast.int_at("latest_version") == 1
-    expect cast.int_at("lead_id") == scott.id and cast.int_at("follow_id") == tess.id
+    shown = program.set_skaters(scott.id, tess.id)
+    expect shown.int_at("latest_version") == 1
+    expect shown.int_at("lead_id") == scott.id and shown.int_at("follow_id") == tess.id
     for skater in [tess.client, scott.client] {
       expect skater.get("/programs").int_at("items.size") == 1
       expect skater.get("{program.path}/versions/1").status() == 200
@@ -26,7 +26,7 @@ test "a skater sees the versions of a program for as long as they skate it, and 
       expect skater.post("{program.path}/splices", program.splice_json(0, 1, [])).status() == 403
     }
 
-    _ = program.set_skaters(scott.id, add_skater(ann, "meryl").id)
+    _ = program.set_skaters(scott.id, add_skater(program.coach, "meryl").id)
     expect tess.client.get("/programs").int_at("items.size") == 0
     expect tess.client.get(program.path).status() == 404
     expect tess.client.get("{program.path}/versions/1").status() == 404
@@ -48,15 +48,12 @@ test "a program's skaters are two of its coach's own" {
 // The access test can't try this, since an approval only works once.
 test "a skater can't approve a draft" {
   with_server(() => {
-    ann = add_coach("ann")
-    (scott, tess) = (add_skater(ann, "scott"), add_skater(ann, "tess"))
-    program = add_program(ann, [add_phrase(ann, "L>R:1")])
-    _ = program.set_skaters(scott.id, tess.id)
-    for skater in [scott, tess] {
+    Couple { coach, program, lead, follow } = add_couple(new_program("L>R:1"))
+    for skater in [lead, follow] {
       expect skater.client.post("{program.path}/versions", `{"revision":2}`).status() == 403
     }
 
-    expect ann.post("{program.path}/versions", `{"revision":2}`).int_at("number") == 1
+    expect coach.post("{program.path}/versions", `{"revision":2}`).int_at("number") == 1
   })
 }
 
@@ -67,14 +64,10 @@ fn parts(program: Reply) -> Text {
 
 test "changing one part keeps the other's skater, and what they've learned" {
   with_server(() => {
-    ann = add_coach("ann")
-    [a, b, c] = ["al", "bea", "cy"].map(name => add_skater(ann, name)) else panic("there are three")
-    program = add_program(ann, [add_phrase(ann, "Lh>Lh:2:roll")])
+    couple = add_couple(new_program("Lh>Lh:2:roll")).approved().learned()
+    Couple { coach: ann, program, lead: a, follow: b } = couple
+    c = add_skater(ann, "cy")
     (skaters, changes) = ("{program.path}/skaters", "{program.path}/changes")
-    _ = (program.set_skaters(a.id, b.id), program.approve())
-    for skater in [a, b] {
-      _ = skater.client.put("{program.path}/learned", `{"version":1}`)
-    }
 
     (before, told) = (ann.get(program.path), ann.get(changes))
     expect ann.put(skaters, "\{}").body == before.body
@@ -118,7 +111,7 @@ fn check_recasting(program: Program, skaters: [Skater], before: Pair<Int?>, sent
   expect coach.put("{path}/skaters", skaters_json(skaters, cast)).status() == 200
   for part in Partner.all {
     number = before.of(part) else continue
-    expect skaters[number].client.put("{path}/learned", `{"version":1}`).status() == 204
+    expect program.learn(skaters[number]).status() == 204
   }
 
   asked: Pair<Int?> = each_partner(part => match sent.of(part) {

@@ -5,9 +5,9 @@ import server/scenarios { Reply, TestClient }
 import ../moves { Move }
 import ../samples
 import ./clients {
-  Program, add_coach, add_phrase, add_program, add_skater, column, fake_keys, named, send,
-  with_server,
+  Program, add_coach, add_phrase, add_program, column, fake_keys, named, send, with_server,
 }
+import ./couples { add_couple }
 
 with scenarios
 with Keys, keys.KeyChecks = fake_keys()
@@ -150,14 +150,14 @@ test "an edited name reaches each draft the right way round" {
 test "mirroring a phrase renames its steps in the draft, and nothing else" {
   with_server(() => {
     ann = add_coach("ann")
-    (scott, corner) = (add_skater(ann, "scott"), add_left_corner(ann))
+    corner = add_left_corner(ann)
     program = add_program(ann, [corner])
     (path, comment) = (program.path, `{"partner":"lead","step_id":1,"text":"Bend the left knee"}`)
     accent = `{"name":"Left cymbal","beat":1,"partner":"lead","step_id":1}`
     expect ann.post("{path}/feedback", comment).status() == 201
     expect ann.put("{path}/accents", "\{\"revision\":2,\"accents\":[{accent}]}").status() == 200
-    _ = (program.set_skaters(scott.id, add_skater(ann, "tess").id), program.approve())
-    expect scott.client.put("{path}/learned", `{"version":1}`).status() == 204
+    lead = add_couple(program).approved().lead
+    expect program.learn(lead).status() == 204
     approved = ann.get("{path}/versions/1")
 
     expect mirror(ann, corner).text_at("name") == "Left corner"
@@ -175,7 +175,7 @@ test "mirroring a phrase renames its steps in the draft, and nothing else" {
     expect program.approve().status() == 201
     expect names(approved, "steps.") == ("LFO edge", "RBO edge")
     expect ann.get("{path}/versions/1").body == approved.body
-    changes = scott.client.get("{path}/changes")
+    changes = lead.client.get("{path}/changes")
     expect column(changes, "lead.relearn", "step.move.name") == "RFO edge"
     expect column(changes, "lead.relearn", "reason") == "changed"
   })

@@ -4,7 +4,8 @@ import server/db
 import server/scenarios
 import server/test_db
 import ./clients {
-  add_coach, add_link, add_phrase, add_program, column, fake_keys, phrase_json, with_server,
+  add_coach, add_link, add_phrase, add_program, column, fake_keys, new_program, phrase_json,
+  with_server,
 }
 
 with scenarios
@@ -50,8 +51,7 @@ test "an approved version outlasts changes to its phrases" {
 
 test "the database refuses to change a version" {
   with_server(() => {
-    ann = add_coach("ann")
-    _ = add_program(ann, [add_phrase(ann, "L>R:1")]).approve()
+    _ = new_program("L>R:1").approve()
     with db.Pool = db.new_pool(), db.Db = test_db.of_scene() {
       expect db.transaction(tx => tx.execute("update version set steps = '[]'")) fails _
     }
