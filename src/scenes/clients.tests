@@ -73,6 +73,40 @@ pub fn add_link(coach: TestClient, steps: Str) -> Int {
   coach.post("/phrases", phrase_json(`"name":"link","is_link":true`, steps, steps)).int_at("id")
 }
 
+pub fn copy_phrase(coach: TestClient, id: Int) -> Int {
+  coach.post("/phrases/{id}/copies", named("variation")).int_at("id")
+}
+
+fn with_kept_ids(written: Reply, part: Str, steps: Str) -> Text {
+  words = steps.words().map(word => {
+    (before, after) = word.cut('=')
+    position = before.strip_prefix("#") else return copy word
+    "{written.int_at("{part}.{position}.id")}={after else panic("a kept step has its move")}"
+  })
+
+  words.join(" ")
+}
+
+// Edits a phrase at its current revision. "#0=L>R:2" keeps the id of that partner's first step. The
+// follow has the lead's steps, unless they're given. `fields` are any other members of the request.
+pub fn edit_phrase(
+  coach: TestClient,
+  id: Int,
+  lead: Str,
+  follow: Str? = none,
+  fields: Str? = none,
+) -> Reply {
+  written = coach.get("/phrases/{id}")
+  revision = "\"revision\":{written.int_at("revision")}"
+  body = phrase_json(
+    if fields is some(others) { "{revision},{others}" } else { revision },
+    with_kept_ids(written, "lead", lead),
+    with_kept_ids(written, "follow", follow else lead),
+  )
+
+  coach.put("/phrases/{id}", body)
+}
+
 // A program, as its coach reaches it.
 pub data Program { coach: TestClient, path: Text }
 

@@ -3,7 +3,8 @@ import keys
 import tasks
 import server/scenarios
 import ./clients {
-  add_coach, add_phrase, add_program, column, fake_keys, new_program, phrase_json, with_server,
+  add_coach, add_phrase, add_program, column, copy_phrase, edit_phrase, fake_keys, new_program,
+  with_server,
 }
 import ./couples { Couple, add_couple, cast }
 
@@ -42,10 +43,9 @@ test "feedback stays with one use of a phrase, and passes to an edited copy that
     program = add_program(ann, [turn, turn])
     for step in [1, 3, 4] { _ = program.comment(ann, "follow", step) }
 
-    copied = ann.post("/phrases/{turn}/copies", `{"name":"variation"}`)
-    (id, kept) = (copied.int_at("id"), copied.int_at("follow.1.id"))
-    _ = ann.put("/phrases/{id}", phrase_json(`"revision":1`, "L>L:4", "L>R:3 {kept}=R>L:1"))
-    _ = program.splice(1, 1, [id])
+    variation = copy_phrase(ann, turn)
+    _ = edit_phrase(ann, variation, "L>L:4", "L>R:3 #1=R>L:1")
+    _ = program.splice(1, 1, [variation])
 
     listed = ann.get("{program.path}/feedback")
     expect column(listed, "items", "state") == "attached set_aside attached"

@@ -3,7 +3,8 @@ import json
 import keys
 import server/scenarios { Reply, TestClient }
 import ./clients {
-  Program, add_coach, add_program, column, fake_keys, named, phrase_json, with_server,
+  Program, add_coach, add_program, column, copy_phrase, edit_phrase, fake_keys, phrase_json,
+  with_server,
 }
 import ./couples { add_couple }
 
@@ -214,9 +215,8 @@ test "after an edit that misses the music, links at the end make up its length" 
     program = library.usual_program()
     expect program.set_music("24").status() == 200 and program.approve().status() == 201
 
-    (ann, path) = (library.coach, "/phrases/{library.ids["A"]}")
-    steps = ["lead", "follow"].map(who => "{ann.get(path).int_at("{who}.0.id")}=Lh>Lh:7")
-    expect ann.put(path, phrase_json(`"revision":1`, steps[0], steps[1])).status() == 200
+    ann = library.coach
+    expect edit_phrase(ann, library.ids["A"], "#0=Lh>Lh:7").status() == 200
     expect program.draft().text_at("status") == "unfinished"
     expect ann.get("{program.path}/versions/1").text_at("beats") == "24.00"
 
@@ -238,13 +238,11 @@ test "a search that tries too many ambiguous splices is refused, though it has f
     var library = Library { coach: add_coach("ann") }
     library.add("G", false, "Bh>Bh:1")
     ann = library.coach
-    copied = ann.post("/phrases/{library.ids["G"]}/copies", named("C"))
-    library.ids["C"] = copied.int_at("id")
-    path = "/phrases/{library.ids["C"]}"
-    steps = ["lead", "follow"].map(who => "{copied.int_at("{who}.0.id")}=Bh>Bh:1")
-    _ = ann.put(path, phrase_json(`"revision":1,"is_link":true`, steps[0], steps[1]))
-    library.ids["D"] = ann.post("{path}/copies", named("D")).int_at("id")
-    for _ in 0..if is_too_large { 100 } else { 90 } { _ = ann.post("{path}/copies", named("more")) }
+    link = copy_phrase(ann, library.ids["G"])
+    _ = edit_phrase(ann, link, "#0=Bh>Bh:1", fields: `"is_link":true`)
+    library.ids["C"] = link
+    library.ids["D"] = copy_phrase(ann, link)
+    for _ in 0..if is_too_large { 100 } else { 90 } { _ = copy_phrase(ann, link) }
 
     found = library.ask(library.program("G G C"), 0, 3, "")
     if is_too_large {

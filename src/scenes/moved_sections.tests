@@ -2,8 +2,8 @@
 import keys
 import server/scenarios { Reply }
 import ./clients {
-  Program, add_coach, add_phrase, add_program, column, fake_keys, once_saved, phrase_json,
-  with_server,
+  Program, add_coach, add_phrase, add_program, column, copy_phrase, edit_phrase, fake_keys,
+  once_saved, with_server,
 }
 
 with scenarios
@@ -92,11 +92,8 @@ test "a named section's step that its copy lacks is removed, though another phra
   with_server(() => {
     ann = add_coach("ann")
     pattern = add_phrase(ann, push_and_close)
-    copied = ann.post("/phrases/{pattern}/copies", `{"name":"variation"}`)
-    variation = copied.int_at("id")
-    steps = ["lead", "follow"].map(who => "{copied.int_at("{who}.0.id")}=Bh>Lh:2 Lh>Bh:2")
-    edited = ann.put("/phrases/{variation}", phrase_json(`"revision":1`, steps[0], steps[1]))
-    expect edited.status() == 200
+    variation = copy_phrase(ann, pattern)
+    expect edit_phrase(ann, variation, "#0=Bh>Lh:2 Lh>Bh:2").status() == 200
 
     program = add_program(ann, [pattern])
     for step in [1, 2] { _ = program.comment(ann, partner, step) }

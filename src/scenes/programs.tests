@@ -4,8 +4,8 @@ import tasks
 import server/scenarios
 import ../samples
 import ./clients {
-  add_coach, add_duet, add_link, add_phrase, add_program, column, fake_keys, once_saved,
-  phrase_json, with_server,
+  add_coach, add_duet, add_link, add_phrase, add_program, column, copy_phrase, edit_phrase,
+  fake_keys, once_saved, phrase_json, with_server,
 }
 
 with scenarios
@@ -140,13 +140,12 @@ test "editing a shared phrase reaches each draft that uses it, and none that use
   with_server(() => {
     ann = add_coach("ann")
     (turn, glide) = (add_phrase(ann, "L>R:1"), add_phrase(ann, "R>R:4"))
-    copied = ann.post("/phrases/{turn}/copies", `{"name":"kept"}`).int_at("id")
+    copied = copy_phrase(ann, turn)
     (first, second) = (add_program(ann, [turn, glide]), add_program(ann, [turn, -turn]))
     other = add_program(ann, [copied])
     before = other.draft()
 
-    kept = ann.get("/phrases/{turn}").int_at("lead.0.id")
-    edited = ann.put("/phrases/{turn}", phrase_json(`"revision":1`, "{kept}=L>R:2 R>r:1", "L>R:3"))
+    edited = edit_phrase(ann, turn, "#0=L>R:2 R>r:1", "L>R:3")
     expect column(edited, "used_by", "revision") == "3 3"
     expect column(first.draft(), "steps.lead", "id") == "1 3 2"
     expect column(first.draft(), "breaks", "disagree.lead.0") == "direction"

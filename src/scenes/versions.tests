@@ -4,8 +4,8 @@ import server/db
 import server/scenarios
 import server/test_db
 import ./clients {
-  add_coach, add_link, add_phrase, add_program, column, fake_keys, new_program, phrase_json,
-  with_server,
+  add_coach, add_link, add_phrase, add_program, column, edit_phrase, fake_keys, new_program,
+  phrase_json, with_server,
 }
 
 with scenarios
@@ -90,9 +90,7 @@ test "a draft stays approved through what doesn't change it" {
     expect ann.post("{program.path}/splices/preview", same).body == before.body
     expect ann.post("{program.path}/splices", same).body == before.body
 
-    written = ann.get("/phrases/{turn}")
-    (lead, follow) = (written.int_at("lead.0.id"), written.int_at("follow.0.id"))
-    renamed = phrase_json(`"revision":1,"name":"new"`, "{lead}=L>R:1", "{follow}=L>R:1")
-    expect ann.put("/phrases/{turn}", renamed).text_at("used_by.0.status") == "approved"
+    renamed = edit_phrase(ann, turn, "#0=L>R:1", fields: `"name":"new"`)
+    expect renamed.text_at("used_by.0.status") == "approved"
   })
 }
