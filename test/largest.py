@@ -1,36 +1,10 @@
 #!/usr/bin/env python3
 # Fills a coach's library and programs to their limits, and sends each route its largest request.
-import json
-import os
-import subprocess
-import time
-import urllib.error
-import urllib.request
 from concurrent.futures import ThreadPoolExecutor
 
+from service import ADMIN, NAME, call, running_server, slowest
+
 PROGRAMS = 100
-ADMIN = "the admin's token for this script"
-NAME = "\N{ICE SKATE}" * 100
-slowest = {}
-
-
-def call(token, method, path, body=None, expected=(200, 201, 204)):
-    request = urllib.request.Request(
-        os.environ["URL"] + path,
-        data=None if body is None else json.dumps(body).encode(),
-        method=method,
-        headers={"authorization": f"Bearer {token}", "content-type": "application/json"},
-    )
-    began = time.monotonic()
-    try:
-        reply = urllib.request.urlopen(request, timeout=120)
-    except urllib.error.HTTPError as refusal:
-        reply = refusal
-    text = reply.read()
-    assert reply.status in expected, (method, path, reply.status, text[:300])
-    route = method + " " + "/".join(":id" if part.isdigit() else part for part in path.split("/"))
-    slowest[route] = max(slowest.get(route, 0), time.monotonic() - began)
-    return json.loads(text or "null")
 
 
 def stance(foot, hold):
@@ -130,19 +104,9 @@ def exercise():
     call(coach, "DELETE", path)
 
 
-with open("server.log", "w") as log:
-    settings = {**os.environ, "ADMIN_TOKEN": ADMIN}
-    server = subprocess.Popen([os.environ["PROGRAM"]], env=settings, stderr=log)
 try:
-    for _ in range(300):
-        try:
-            urllib.request.urlopen(os.environ["URL"] + "/healthz").close()
-            break
-        except OSError:
-            time.sleep(0.1)
-    exercise()
+    with running_server():
+        exercise()
 finally:
-    server.terminate()
-    server.wait()
     for route, seconds in sorted(slowest.items()):
         print(f"{seconds:7.3f} s  {route}")

@@ -1,31 +1,10 @@
 #!/usr/bin/env python3
 # Searches full libraries for fits, on drafts at or near their limits.
-import json
-import os
 import random
-import subprocess
 import time
-import urllib.error
-import urllib.request
 from concurrent.futures import ThreadPoolExecutor
 
-ADMIN = "the admin's token for this script"
-NAME = "\N{ICE SKATE}" * 100
-
-
-def call(token, path, body, expected=(200, 201)):
-    request = urllib.request.Request(
-        os.environ["URL"] + path,
-        data=json.dumps(body).encode(),
-        headers={"authorization": f"Bearer {token}", "content-type": "application/json"},
-    )
-    try:
-        reply = urllib.request.urlopen(request, timeout=120)
-    except urllib.error.HTTPError as refusal:
-        reply = refusal
-    text = reply.read()
-    assert reply.status in expected, (path, reply.status, text[:300])
-    return json.loads(text)
+from service import ADMIN, NAME, call, running_server
 
 
 # A part starts and ends on both feet, so any link can follow any other, either way round.
@@ -40,20 +19,20 @@ def part(lengths, name):
 
 class Coach:
     def __init__(self):
-        self.token = call(ADMIN, "/coaches", {"name": NAME})["token"]
+        self.token = call(ADMIN, "POST", "/coaches", {"name": NAME})["token"]
 
     def add(self, lead, follow=None, is_link=True, step_name=NAME):
         parts = {"lead": part(lead, step_name), "follow": part(follow or lead, step_name)}
         phrase = {"name": NAME, "is_link": is_link, **parts}
-        return call(self.token, "/phrases", phrase)["id"]
+        return call(self.token, "POST", "/phrases", phrase)["id"]
 
     def start_program(self, phrases):
-        self.path = f"/programs/{call(self.token, '/programs', {'name': NAME})['id']}/splices"
-        call(self.token, self.path, {"revision": 1, "at": 0, "insert": uses(phrases)})
+        self.path = f"/programs/{call(self.token, 'POST', '/programs', {'name': NAME})['id']}/splices"
+        call(self.token, "POST", self.path, {"revision": 1, "at": 0, "insert": uses(phrases)})
 
     def ask(self, title, expected=(200,), **fields):
         began = time.monotonic()
-        reply = call(self.token, f"{self.path}/fits", {"revision": 2, **fields}, expected)
+        reply = call(self.token, "POST", f"{self.path}/fits", {"revision": 2, **fields}, expected)
         print(f"{time.monotonic() - began:7.3f} s  {title}")
         return reply
 
@@ -85,7 +64,7 @@ def longest_links():
         assert [reply["fits"] for reply in pool.map(ask, range(4))] == [[]] * 4
     reply = coach.ask("only the last link fits", **passage, resume_on=ends + 192.99)
     assert [fit[180:] for fit in inserted(reply)][:2] == [[last, last, last], [last, last, -last]]
-    assert len(call(coach.token, coach.path, reply["fits"][4]["splice"])["sections"]) == 183
+    assert len(call(coach.token, "POST", coach.path, reply["fits"][4]["splice"])["sections"]) == 183
 
 
 # Each step takes one beat, so the millions of runs that take 48 beats all have too many steps.
@@ -110,7 +89,7 @@ def copies():
     coach = Coach()
     short, long = coach.add([1] * 32), coach.add([1] * 31 + [2])
     for original in [short, long] * 499:
-        call(coach.token, f"/phrases/{original}/copies", {"name": NAME})
+        call(coach.token, "POST", f"/phrases/{original}/copies", {"name": NAME})
     coach.start_program([short, short, long, long] + [short] * 27)
     assert coach.ask("no copy can be used", at=4, remove=27, resume_on=131 + 96)["fits"] == []
     assert len(coach.ask("any copy can be used", at=4, remove=3)["fits"]) == 5
@@ -128,25 +107,13 @@ def longest_names():
     reply = coach.ask("every name grows", at=0, remove=200, insert=mirrored, resume_on=901 + 96)
     assert inserted(reply)[1][180:] == [links[0], links[0], -links[0]]
 
-    draft = call(coach.token, coach.path, reply["fits"][1]["splice"])
+    draft = call(coach.token, "POST", coach.path, reply["fits"][1]["splice"])
     for steps in draft["steps"].values():
         assert [step["move"]["name"] for step in steps] == [image] * 900 + [written] * 64 + [image] * 32
 
 
-with open("server.log", "w") as log:
-    settings = {**os.environ, "ADMIN_TOKEN": ADMIN}
-    server = subprocess.Popen([os.environ["PROGRAM"]], env=settings, stderr=log)
-try:
-    for _ in range(300):
-        try:
-            urllib.request.urlopen(os.environ["URL"] + "/healthz").close()
-            break
-        except OSError:
-            time.sleep(0.1)
+with running_server():
     longest_links()
     too_little_room()
     copies()
     longest_names()
-finally:
-    server.terminate()
-    server.wait()
