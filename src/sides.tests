@@ -6,6 +6,7 @@ test "a mirror swaps the words for left and right, and the foot of an edge code"
     ("Left-foot twizzle, right arm up", "Right-foot twizzle, left arm up"),
     ("LEFTWARD lunge (look Right)", "RIGHTWARD lunge (look Left)"),
     ("Chassé rightward", "Chassé leftward"),
+    ("rightwards lunge, L foot, left arm", "rightwards lunge, L foot, right arm"),
     ("LEFT, Leftward", "RIGHT, Rightward"),
     ("éleft_2LFé left's", "éright_2RFé right's"),
   )

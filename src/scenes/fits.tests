@@ -126,6 +126,20 @@ test "a fit keeps a phrase's `from`, and counts the accents that it would lose" 
   })
 }
 
+test "without `from`, a link can take an accent from the phrase that it's put in front of" {
+  with_server(() => {
+    var library = Library { coach: add_coach("ann") }
+    library.add("S", true, "Lh>Lh:2")
+    (program, beats) = (library.program("S"), `"start_on":3,"resume_on":5`)
+    _ = program.set_accents([(3, 1)])
+
+    unnamed = library.ask(program, 0, 1, "S", beats)
+    expect library.shown(unnamed) == ["S S"] and column(unnamed, "fits", "lost_accents") == "1"
+    kept = ask_for(program, program.splice_json(0, 1, library.phrases("S"), [0]), beats)
+    expect library.shown(kept) == ["S S0"] and column(kept, "fits", "lost_accents") == "0"
+  })
+}
+
 test "up to three links mend a break, with nothing else inserted" {
   with_server(() => {
     library = new_library()

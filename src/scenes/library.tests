@@ -48,6 +48,23 @@ test "a phrase needs connected steps for both partners, each with a length" {
   })
 }
 
+test "an empty name is refused first, and then each partner's long names before their breaks" {
+  with_server(() => {
+    (ann, broken, long) = (add_coach("ann"), "Lh>Rh:2 Lh>Lh:2", "Lh>Lh:2:{"x".repeat(101)}")
+    body = phrase_json(`"name":"a"`, broken, long)
+    refused = [
+      ann.post("/phrases", body),
+      ann.post("/phrases", body.replace("x".repeat(101), "")),
+      ann.post("/phrases", phrase_json(`"name":"a"`, "{broken} {long}", "Lh>Lh:2")),
+    ]
+
+    expect refused.all(reply => reply.status() == 400)
+    expect refused[0].text_at("code") == "phrase_not_connected"
+    expect refused[1].text_at("field") == "follow[0].move.name"
+    expect refused[2].text_at("field") == "lead[2].move.name"
+  })
+}
+
 test "a retry doesn't add a phrase twice, even if a reply is lost" {
   set_time_limit(120s)
   with_server(() => {

@@ -102,6 +102,33 @@ test "a named section's step that its copy lacks is removed, though another phra
   })
 }
 
+test "without `from`, an edited copy's steps can be split between two uses of it" {
+  (from, ids): (List<Int?>, Str) = if each(true, false) {
+    ([0, 1], "1 5 3 4")
+  } else {
+    ([], "1 4 3 5")
+  }
+
+  with_server(() => {
+    ann = add_coach("ann")
+    pattern = add_phrase(ann, "Lh>Lh:2:push Lh>Lh:2:close")
+    variation = copy_phrase(ann, pattern)
+    _ = edit_phrase(ann, variation, "#0=Lh>Lh:2:push Lh>Lh:2:lift")
+    program = add_program(ann, [pattern, variation])
+    expect_ids(program.draft(), "1 2 3 4")
+    expect_ids(program.splice(0, 2, [variation, variation], from), ids)
+  })
+}
+
+test "without `from`, copies that are put in front of a phrase can take its steps" {
+  with_server(() => {
+    ann = add_coach("ann")
+    pattern = add_phrase(ann, "Lh>Lh:2:push Lh>Lh:2:close")
+    (copied, program) = (copy_phrase(ann, pattern), add_program(ann, [pattern, pattern]))
+    expect_ids(program.splice(0, 2, [copied, copied, pattern]), "1 2 3 4 5 6")
+  })
+}
+
 test "a section that's outside the passage, or is named twice, is refused" {
   with_server(() => {
     ann = add_coach("ann")

@@ -1,7 +1,8 @@
 import keys
 import server/scenarios
 import ./clients {
-  Program, add_coach, add_phrase, add_program, fake_keys, named, send, with_server,
+  Program, add_coach, add_duet, add_phrase, add_program, fake_keys, named, new_program, send,
+  with_server,
 }
 import ./couples { add_couple }
 
@@ -59,6 +60,14 @@ test "a length that's out of range, left out, stale or a skater's changes nothin
   })
 }
 
+test "a length that's left out is refused before a stale revision" {
+  with_server(() => {
+    program = new_program("Lh>Lh:2")
+    refused = program.coach.put("{program.path}/music", `{"revision":1}`)
+    expect refused.status() == 400 and refused.text_at("field") == "beats"
+  })
+}
+
 test "a splice that misses the length is saved, and the music stays" {
   with_server(() => {
     program = three_glides()
@@ -82,6 +91,12 @@ test "any other refusal of an approval comes before the wrong length" {
     )
     send("update program set latest_version = 1000")
     expect program.approve().text_at("code") == "quota"
+
+    // A fault in the steps comes before the limit too.
+    for (follow, code) in [("Lh>Lh:2", "uneven_beats"), ("Rh>Lh:1", "not_connected")] {
+      _ = program.splice(2, 1, [add_duet(program.coach, "Lh>Lh:1", follow)])
+      expect program.approve().text_at("code") == code
+    }
 
     empty = add_program(program.coach, [])
     expect empty.set_music("24").text_at("status") == "unfinished"

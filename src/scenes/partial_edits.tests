@@ -1,7 +1,9 @@
 // Edits of a phrase that leave out one partner's steps, or both.
 import keys
 import server/scenarios
-import ./clients { add_coach, add_phrase, add_program, column, fake_keys, steps_json, with_server }
+import ./clients {
+  add_coach, add_phrase, add_program, column, fake_keys, new_program, steps_json, with_server,
+}
 
 with scenarios
 with Keys, keys.KeyChecks = fake_keys()
@@ -48,5 +50,23 @@ test "an edit can't send a partner an empty list or a null, and a new phrase nee
     expect ann.get(path).body == written.body
     expect ann.post("/phrases", "\{\"name\":\"a\",\"{part}\":{steps_json("L>L:1")}}").status()
       == 400
+  })
+}
+
+test "a null name or kind counts as left out, and null steps are refused after a stale revision" {
+  with_server(() => {
+    program = new_program("Lh>Lh:2")
+    (ann, draft) = (program.coach, program.draft())
+    path = "/phrases/{draft.int_at("sections.0.phrase_id")}"
+    written = ann.get(path)
+
+    edited = ann.put(path, `{"revision":1,"name":null,"is_link":null}`)
+    expect edited.body == written.body.replace(`"revision":1,`, `"revision":2,`)
+    expect draft.int_at("revision") == 2 and program.draft().body == draft.body
+
+    stale = ann.put(path, `{"revision":1,"lead":null}`)
+    expect stale.status() == 409 and stale.text_at("code") == "stale_revision"
+    refused = ann.put(path, `{"revision":2,"lead":null}`)
+    expect refused.status() == 400 and refused.text_at("field") == "lead"
   })
 }

@@ -5,7 +5,7 @@ import server/scenarios
 import ../samples
 import ./clients {
   add_coach, add_duet, add_link, add_phrase, add_program, column, copy_phrase, edit_phrase,
-  fake_keys, once_saved, phrase_json, with_server,
+  fake_keys, new_program, once_saved, phrase_json, with_server,
 }
 
 with scenarios
@@ -72,6 +72,25 @@ test "a splice that's refused changes nothing" {
     expect program.splice(0, 0, List.filled(199, turn)).text_at("code") == "too_long"
     expect program.splice(0, 0, [add_phrase(add_coach("bo"), "L>L:1")]).status() == 404
     expect program.draft().body == before.body
+  })
+}
+
+test "a splice, its preview and its fits check the revision, the passage, each phrase and then `from`" {
+  route = each("splices", "splices/preview", "splices/fits")
+  with_server(() => {
+    program = new_program("Lh>Lh:2")
+    real = program.draft().int_at("sections.0.phrase_id")
+    for (revision, remove, phrase, status, code) in [
+      (1, 2, 999, 409, "stale_revision"),
+      (2, 2, 999, 400, "no_such_passage"),
+      (2, 1, 999, 404, ""),
+      (2, 1, real, 400, "bad_from"),
+    ] {
+      insert = "[\{\"phrase_id\":{phrase},\"from\":5}]"
+      body = "\{\"revision\":{revision},\"at\":0,\"remove\":{remove},\"insert\":{insert}}"
+      refused = program.coach.post("{program.path}/{route}", body)
+      expect refused.status() == status and (status == 404 or refused.text_at("code") == code)
+    }
   })
 }
 

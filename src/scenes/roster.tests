@@ -45,6 +45,18 @@ test "a program's skaters are two of its coach's own" {
   })
 }
 
+test "one skater in both parts is refused before a program that doesn't exist" {
+  with_server(() => {
+    ann = add_coach("ann")
+    (tess, missing) = (add_skater(ann, "tess"), Program { coach: ann, path: "/programs/999" })
+    refused = missing.set_skaters(tess.id, tess.id)
+    expect refused.status() == 400 and refused.text_at("code") == "same_skater"
+    for body in ["\{\"lead_id\":{tess.id}}", "\{}"] {
+      expect ann.put("{missing.path}/skaters", body).status() == 404
+    }
+  })
+}
+
 // The access test can't try this, since an approval only works once.
 test "a skater can't approve a draft" {
   with_server(() => {
