@@ -29,18 +29,7 @@ pub spec fn is_true_to(checked: Checked, steps: Pair<List<Timed>>) -> Bool {
 }
 
 pub fn check(accent: Accent, steps: Pair<List<Timed>>) -> Checked {
-  spec own = steps.of(accent.partner)
-  claim result.accent == accent
-  claim (result.state is :step_removed) == not own.any(step => step.id == accent.step_id)
-  claim if result.state is :on_its_step {
-    own.any(step => step.id == accent.step_id and step.beat == accent.beat)
-  }
-
-  claim if result.state is :step_moved {
-    own.any(step => step.id == accent.step_id and step.beat != accent.beat)
-  }
-
-  claim is_true_to(result, steps)
+  claim result.accent == accent and is_true_to(result, steps)
 
   step = timing.find_step(steps.of(accent.partner), accent.step_id)
   state: State = match step {

@@ -83,8 +83,6 @@ pub fn Stance.mirrored(self) -> Stance {
 pub fn Move.mirrored(self) -> Move {
   claim result.name.bytes == sides.image_of(@name) and result.beats == @beats
   claim sides.without_sides(result.name) == sides.without_sides(@name)
-  claim (result.start.foot == :left) == (@start.foot == :right)
-  claim (result.end.foot == :left) == (@end.foot == :right)
   claim is_reflection(result.start, @start) and is_reflection(result.end, @end)
 
   Move { ..self, name: sides.mirrored(@name), start: @start.mirrored(), end: @end.mirrored() }

@@ -33,11 +33,7 @@ pub spec fn connects(steps: [PhraseStep]) -> Bool {
 
 spec fn is_mirror_image(image: [PhraseStep], steps: [PhraseStep]) -> Bool {
   image.size == steps.size and every at, step in steps {
-    image[at].id == step.id
-      and image[at].move == step.move.mirrored()
-      and image[at].move.beats == step.move.beats
-      and (image[at].move.start.foot == :left) == (step.move.start.foot == :right)
-      and (image[at].move.end.foot == :left) == (step.move.end.foot == :right)
+    image[at].id == step.id and image[at].move == step.move.mirrored()
   }
 }
 
