@@ -42,11 +42,11 @@ pub spec fn Draft.steps_before(self, count: Int, partner: Partner) -> Int {
   }
 }
 
-// That partner's steps in the sections `from..to`.
-pub spec fn Draft.passage(self, from: Int, to: Int, partner: Partner) -> [Step] {
-  (first, end) = (@steps_before(from, partner), @steps_before(to, partner))
-  if first > end { return [] }
-  @tracks.of(partner).steps[first..end]
+// That partner's steps in the sections `start..end`.
+pub spec fn Draft.passage(self, start: Int, end: Int, partner: Partner) -> [Step] {
+  (first, next) = (@steps_before(start, partner), @steps_before(end, partner))
+  if first > next { return [] }
+  @tracks.of(partner).steps[first..next]
 }
 
 spec fn Draft.section(self, at: Int, partner: Partner) -> [Step] { @passage(at, at + 1, partner) }
@@ -161,20 +161,20 @@ fn homes_in(sections: [Section], named: [Int?], partner: Partner) -> List<Home> 
 // The use at `at` names a section that's outside the passage, or that an earlier one names.
 pub data BadFrom { at: Int }
 
-spec fn names_sections_once(uses: [Use], from: Int, to: Int) -> Bool {
+spec fn names_sections_once(uses: [Use], start: Int, end: Int) -> Bool {
   every at, use in uses {
     if use.from_section is some(named) {
-      from <= named < to and every earlier in 0..at { uses[earlier].from_section != named }
+      start <= named < end and every earlier in 0..at { uses[earlier].from_section != named }
     }
   }
 }
 
-fn check_named_sections(uses: [Use], from: Size, to: Size) {
-  claim succeeds == names_sections_once(uses, from, to)
+fn check_named_sections(uses: [Use], start: Size, end: Size) {
+  claim succeeds == names_sections_once(uses, start, end)
 
   for at, use in uses {
     named = use.from_section else continue
-    if not from <= named < to or uses[..at].any(earlier => earlier.from_section == named) {
+    if not start <= named < end or uses[..at].any(earlier => earlier.from_section == named) {
       fail BadFrom { at }
     }
   }
@@ -213,11 +213,11 @@ spec fn Draft.inherits(
     }
 }
 
-// Whether the steps of `before`'s `section` keep their ids among the `uses` that start at `from` if
-// one that names no section has them, and are otherwise removed.
+// Whether the steps of `before`'s `section` keep their ids among the `uses` that begin at `start`
+// if one that names no section has them, and are otherwise removed.
 spec fn Draft.shares_out(
   self,
-  from: Int,
+  start: Int,
   before: Draft,
   section: Int,
   uses: [Use],
@@ -225,17 +225,17 @@ spec fn Draft.shares_out(
 ) -> Bool {
   every was in before.section(section, partner) {
     if uses.any(use => use.from_section is none and use.has_step(was, partner)) {
-      has_id(@passage(from, from + uses.size, partner), was.id)
+      has_id(@passage(start, start + uses.size, partner), was.id)
     } else {
       not has_id(@tracks.of(partner).steps, was.id)
     }
   }
 }
 
-// Whether a step is in `from..to` twice, within one section or in two that `uses` don't name.
-spec fn Draft.repeats_a_step(self, from: Int, to: Int, uses: [Use], partner: Partner) -> Bool {
-  any one in from..to {
-    any other in from..to {
+// Whether a step is in `start..end` twice, within one section or in two that `uses` don't name.
+spec fn Draft.repeats_a_step(self, start: Int, end: Int, uses: [Use], partner: Partner) -> Bool {
+  any one in start..end {
+    any other in start..end {
       (one == other or not (is_named(one, uses) or is_named(other, uses)))
         and share_a_step(@section(one, partner), @section(other, partner))
     }
@@ -246,9 +246,9 @@ spec fn share_a_step(steps: [Step], others: [Step]) -> Bool {
   steps.any(step => others.any(other => step.source == other.source and step.id != other.id))
 }
 
-// Returns this draft with `uses` in place of the sections in `from..to`.
-pub fn Draft.spliced(self, from: Size, to: Size, uses: [Use]) -> Draft {
-  require from <= to <= @sections.size
+// Returns this draft with `uses` in place of the sections in `start..end`.
+pub fn Draft.spliced(self, start: Size, end: Size, uses: [Use]) -> Draft {
+  require start <= end <= @sections.size
 
   claim if succeeds {
     result.accents == @accents and result.music_beats == @music_beats
@@ -259,28 +259,28 @@ pub fn Draft.spliced(self, from: Size, to: Size, uses: [Use]) -> Draft {
     every partner: Partner {
       begins_and_ends_with(
         result.tracks.of(partner).steps,
-        @tracks.of(partner).steps[..@steps_before(from, partner)],
-        @tracks.of(partner).steps[@steps_before(to, partner)..],
+        @tracks.of(partner).steps[..@steps_before(start, partner)],
+        @tracks.of(partner).steps[@steps_before(end, partner)..],
       )
     }
   }
 
   // The passage is what was asked for, and the other sections are as they were.
   claim if succeeds {
-    result.sections.size == @sections.size - (to - from) + uses.size
-      and result.sections[..from] == @sections[..from]
-      and result.sections[from + uses.size..] == @sections[to..]
+    result.sections.size == @sections.size - (end - start) + uses.size
+      and result.sections[..start] == @sections[..start]
+      and result.sections[start + uses.size..] == @sections[end..]
   }
 
   claim if succeeds {
-    every at, use in uses { result.has_use(from + at, use) }
+    every at, use in uses { result.has_use(start + at, use) }
   }
 
   claim if succeeds {
     every partner: Partner {
-      (every at in 0..from { result.section(at, partner) == @section(at, partner) })
-        and every at in to..@sections.size {
-          result.section(at - to + from + uses.size, partner) == @section(at, partner)
+      (every at in 0..start { result.section(at, partner) == @section(at, partner) })
+        and every at in end..@sections.size {
+          result.section(at - end + start + uses.size, partner) == @section(at, partner)
         }
     }
   }
@@ -289,7 +289,9 @@ pub fn Draft.spliced(self, from: Size, to: Size, uses: [Use]) -> Draft {
   claim if succeeds {
     every partner: Partner {
       every at, use in uses {
-        if use.from_section is some(named) { result.inherits(from + at, self, named, use, partner) }
+        if use.from_section is some(named) {
+          result.inherits(start + at, self, named, use, partner)
+        }
       }
     }
   }
@@ -298,8 +300,8 @@ pub fn Draft.spliced(self, from: Size, to: Size, uses: [Use]) -> Draft {
   // new phrases has it too.
   claim if succeeds {
     every partner: Partner {
-      every section in from..to {
-        if not is_named(section, uses) { result.shares_out(from, self, section, uses, partner) }
+      every section in start..end {
+        if not is_named(section, uses) { result.shares_out(start, self, section, uses, partner) }
       }
     }
   }
@@ -307,39 +309,39 @@ pub fn Draft.spliced(self, from: Size, to: Size, uses: [Use]) -> Draft {
   // Feedback never lands on another step.
   claim if succeeds { result.keeps_ids_of(self) }
 
-  claim (fails BadFrom) == not names_sections_once(uses, from, to)
+  claim (fails BadFrom) == not names_sections_once(uses, start, end)
 
   // Otherwise it's only refused if a partner skates a step twice in the sections that aren't named.
   // No phrase has a step twice, but that isn't known here.
-  claim if fails and names_sections_once(uses, from, to) {
-    any partner: Partner { @repeats_a_step(from, to, uses, partner) }
+  claim if fails and names_sections_once(uses, start, end) {
+    any partner: Partner { @repeats_a_step(start, end, uses, partner) }
   }
 
-  check_named_sections(uses, from, to)
+  check_named_sections(uses, start, end)
   Layout { sections: new_sections, lead, follow } = lay_out(uses)
   spec added = new_sections
   new_names = uses.map(use => use.from_section)
-  old_names = List.filled_by(to - from, at => {
-    if new_names.has(from + at) { some(from + at) } else { none }
+  old_names = List.filled_by(end - start, at => {
+    if new_names.has(start + at) { some(start + at) } else { none }
   })
 
   homes = each_partner(who => Homes {
-    before: homes_in(@sections[from..to], old_names, who),
+    before: homes_in(@sections[start..end], old_names, who),
     after: homes_in(new_sections, new_names, who),
   })
 
-  proof homes_by_section(self, from, to, old_names, homes.lead.before, :lead)
-  proof homes_by_section(self, from, to, old_names, homes.follow.before, :follow)
-  proof repeat_is_unnamed(self, from, to, uses, old_names, homes.lead.before, :lead)
-  proof repeat_is_unnamed(self, from, to, uses, old_names, homes.follow.before, :follow)
+  proof homes_by_section(self, start, end, old_names, homes.lead.before, :lead)
+  proof homes_by_section(self, start, end, old_names, homes.follow.before, :follow)
+  proof repeat_is_unnamed(self, start, end, uses, old_names, homes.lead.before, :lead)
+  proof repeat_is_unnamed(self, start, end, uses, old_names, homes.follow.before, :follow)
 
   spliced = Draft {
-    sections: @sections[..from] + new_sections + @sections[to..],
+    sections: @sections[..start] + new_sections + @sections[end..],
     tracks: Pair {
-      lead: @tracks.lead.replaced(@start_of(from, :lead), @start_of(to, :lead), lead, homes.lead),
+      lead: @tracks.lead.replaced(@start_of(start, :lead), @start_of(end, :lead), lead, homes.lead),
       follow: @tracks.follow.replaced(
-        @start_of(from, :follow),
-        @start_of(to, :follow),
+        @start_of(start, :follow),
+        @start_of(end, :follow),
         follow,
         homes.follow,
       ),
@@ -348,32 +350,34 @@ pub fn Draft.spliced(self, from: Size, to: Size, uses: [Use]) -> Draft {
     music_beats: @music_beats,
   }
 
-  prove every at, use in uses { spliced.has_use(from + at, use) } by {
-    new_section_shows(self, spliced, from, to, added, at, :lead, lead, use)
-    new_section_shows(self, spliced, from, to, added, at, :follow, follow, use)
+  prove every at, use in uses { spliced.has_use(start + at, use) } by {
+    new_section_shows(self, spliced, start, end, added, at, :lead, lead, use)
+    new_section_shows(self, spliced, start, end, added, at, :follow, follow, use)
   }
 
   prove every partner: Partner {
-    every at in 0..from { spliced.section(at, partner) == @section(at, partner) }
+    every at in 0..start { spliced.section(at, partner) == @section(at, partner) }
   } by {
-    earlier_section_stays(self, spliced, from, at, partner)
+    earlier_section_stays(self, spliced, start, at, partner)
   }
 
   prove every partner: Partner {
-    every at in to..@sections.size {
-      spliced.section(at - to + from + uses.size, partner) == @section(at, partner)
+    every at in end..@sections.size {
+      spliced.section(at - end + start + uses.size, partner) == @section(at, partner)
     }
   } by {
-    later_section_stays(self, spliced, to, from + uses.size, at, partner)
+    later_section_stays(self, spliced, end, start + uses.size, at, partner)
   }
 
-  proof offset_inside(self, spliced, from, to, added, 0, :lead)
-  proof offset_inside(self, spliced, from, to, added, 0, :follow)
-  proof offset_inside(self, spliced, from, to, added, added.size, :lead)
-  proof offset_inside(self, spliced, from, to, added, added.size, :follow)
-  prove spliced.sections[from..from + uses.size] == added
-  proof ids_follow_names(self, spliced, from, to, uses, old_names, new_names, homes.lead, :lead)
-  proof ids_follow_names(self, spliced, from, to, uses, old_names, new_names, homes.follow, :follow)
+  proof offset_inside(self, spliced, start, end, added, 0, :lead)
+  proof offset_inside(self, spliced, start, end, added, 0, :follow)
+  proof offset_inside(self, spliced, start, end, added, added.size, :lead)
+  proof offset_inside(self, spliced, start, end, added, added.size, :follow)
+  prove spliced.sections[start..start + uses.size] == added
+  proof ids_follow_names(self, spliced, start, end, uses, old_names, new_names, homes.lead, :lead)
+  proof ids_follow_names(
+    self, spliced, start, end, uses, old_names, new_names, homes.follow, :follow,
+  )
   spliced
 }
 

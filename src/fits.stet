@@ -20,10 +20,11 @@ pub const max_fits = 5
 // work, so they're only reached if links have steps that the removed passage repeats.
 const limits = runs.Limits { runs: 100, work: 100_000_000 }
 
-// A splice of `uses` in place of the sections in `from..to`, and the beats that it should land on.
+// A splice of `uses` in place of the sections in `start..end`, and the beats that it should land
+// on.
 pub data Wanted {
-  from: Size,
-  to: Size,
+  start: Size,
+  end: Size,
   uses: List<Use>,
   start_on: Beat? = none,
   resume_on: Beat? = none,
@@ -46,8 +47,8 @@ spec fn step_beat(steps: [Step], at: Int) -> Beats {
 // Whether the new passage, and the sections on each side, connect for that partner.
 spec fn connects(after: Draft, wanted: Wanted, fit: Fit, who: Partner) -> Bool {
   steps = after.tracks.of(who).steps
-  first = after.steps_before(wanted.from, who)
-  next = after.steps_before(wanted.from + fit.uses.size, who)
+  first = after.steps_before(wanted.start, who)
+  next = after.steps_before(wanted.start + fit.uses.size, who)
   every at in 1..steps.size {
     if first <= at <= next { steps[at].move.start == steps[at - 1].move.end }
   }
@@ -55,22 +56,22 @@ spec fn connects(after: Draft, wanted: Wanted, fit: Fit, who: Partner) -> Bool {
 
 spec fn lands(after: Draft, draft: Draft, wanted: Wanted, fit: Fit, who: Partner) -> Bool {
   (then, now) = (draft.tracks.of(who).steps, after.tracks.of(who).steps)
-  first = after.steps_before(wanted.from + fit.links_before, who)
-  next = after.steps_before(wanted.from + fit.uses.size, who)
+  first = after.steps_before(wanted.start + fit.links_before, who)
+  next = after.steps_before(wanted.start + fit.uses.size, who)
   (if wanted.start_on is some(beat) { step_beat(now, first) == beat })
     and if wanted.resume_on is some(beat) {
       step_beat(now, next) == beat
-    } else if wanted.to == draft.sections.size and draft.music_beats is some(length) {
+    } else if wanted.end == draft.sections.size and draft.music_beats is some(length) {
       now.sum(step => step.move.beats) == length
     } else {
-      step_beat(now, next) == step_beat(then, draft.steps_before(wanted.to, who))
+      step_beat(now, next) == step_beat(then, draft.steps_before(wanted.end, who))
     }
 }
 
 // Whether that partner's steps after the passage are the same ones, on the same beats.
-spec fn keeps_later_beats(after: Draft, draft: Draft, to: Int, who: Partner) -> Bool {
+spec fn keeps_later_beats(after: Draft, draft: Draft, end: Int, who: Partner) -> Bool {
   (then, now) = (draft.tracks.of(who).steps, after.tracks.of(who).steps)
-  every at in draft.steps_before(to, who)..then.size {
+  every at in draft.steps_before(end, who)..then.size {
     moved = at - then.size + now.size
     moved >= 0 and now[moved] == then[at] and step_beat(now, moved) == step_beat(then, at)
   }
@@ -83,7 +84,7 @@ spec fn is_sound(outcome: Draft?, draft: Draft, wanted: Wanted, fit: Fit) -> Boo
   outcome is some(after) and not after.is_too_long() and every who: Partner {
     connects(after, wanted, fit, who)
       and lands(after, draft, wanted, fit, who)
-      and if wanted.resume_on is none { keeps_later_beats(after, draft, wanted.to, who) }
+      and if wanted.resume_on is none { keeps_later_beats(after, draft, wanted.end, who) }
   }
 }
 
@@ -105,8 +106,8 @@ fn beat_of(draft: Draft, section: Size, who: Partner) -> Beats {
 // The beat on which what follows the new passage has to start.
 fn resume_beat(draft: Draft, wanted: Wanted, who: Partner) -> Beats {
   if wanted.resume_on is some(beat) { return beat }
-  if wanted.to == draft.sections.size and draft.music_beats is some(length) { return length + 1 }
-  beat_of(draft, wanted.to, who)
+  if wanted.end == draft.sections.size and draft.music_beats is some(length) { return length + 1 }
+  beat_of(draft, wanted.end, who)
 }
 
 // ## Describing the gap
@@ -126,19 +127,19 @@ fn stances_at(draft: Draft, section: Size) -> Stances? {
 fn middle_of(unlinked: Draft, wanted: Wanted) -> Middle? {
   if wanted.uses.is_empty() { return none }
   Middle {
-    start: stances_at(unlinked, wanted.from) else panic("a phrase starts here"),
-    end: stances_before(unlinked, wanted.from + wanted.uses.size) else panic("a phrase ends here"),
+    start: stances_at(unlinked, wanted.start) else panic("a phrase starts here"),
+    end: stances_before(unlinked, wanted.start + wanted.uses.size) else panic("a phrase ends here"),
     beats_before: wanted.start_on.map(beat => {
-      each_partner(who => beat - beat_of(unlinked, wanted.from, who))
+      each_partner(who => beat - beat_of(unlinked, wanted.start, who))
     }),
   }
 }
 
 // `unlinked` is the draft after the splice, with no links added.
 fn gap_in(draft: Draft, unlinked: Draft, wanted: Wanted) -> Gap {
-  next = wanted.from + wanted.uses.size
+  next = wanted.start + wanted.uses.size
   Gap {
-    start: stances_before(unlinked, wanted.from),
+    start: stances_before(unlinked, wanted.start),
     middle: middle_of(unlinked, wanted),
     end: stances_at(unlinked, next),
     beats: each_partner(who => resume_beat(draft, wanted, who) - beat_of(unlinked, next, who)),
@@ -151,7 +152,7 @@ fn gap_in(draft: Draft, unlinked: Draft, wanted: Wanted) -> Gap {
 // section that's named, and the phrase that names it, are paired apart from the rest.
 fn removed_repeats(draft: Draft, wanted: Wanted, who: Partner) -> Map<PhraseStepId, Int> {
   var counts = Map<PhraseStepId, Int>()
-  for at in wanted.from..wanted.to {
+  for at in wanted.start..wanted.end {
     if wanted.uses.any(use => use.from_section == at) { continue }
     for step in draft.tracks.of(who).steps[draft.start_of(at, who)..draft.start_of(at + 1, who)] {
       counts.increment(step.source)
@@ -200,31 +201,31 @@ fn with_links(uses: [Use], run: Run, links: [Link]) -> List<Use> {
 // The search only saw each link's ends and total beats, so this looks at the steps themselves.
 fn is_as_wanted(after: Draft, draft: Draft, wanted: Wanted, fit: Fit, who: Partner) -> Bool {
   proved require after.sections.size
-    == draft.sections.size - (wanted.to - wanted.from) + fit.uses.size
+    == draft.sections.size - (wanted.end - wanted.start) + fit.uses.size
   claim if result {
     connects(after, wanted, fit, who) and lands(after, draft, wanted, fit, who)
   }
 
   steps = after.tracks.of(who).steps
-  next = wanted.from + fit.uses.size
-  (first, end) = (after.start_of(wanted.from, who), after.start_of(next, who))
+  next = wanted.start + fit.uses.size
+  (first, end) = (after.start_of(wanted.start, who), after.start_of(next, who))
   for at in max(first, 1)..min(end + 1, steps.size) {
     if steps[at - 1].move.end != steps[at].move.start { return false }
   }
 
-  starts_on = beat_of(after, wanted.from + fit.links_before, who)
+  starts_on = beat_of(after, wanted.start + fit.links_before, who)
   (wanted.start_on is none or wanted.start_on == starts_on)
     and beat_of(after, next, who) == resume_beat(draft, wanted, who)
 }
 
 // Returns the draft with `uses` in place of the passage, or none if that would be refused.
 fn spliced(draft: Draft, wanted: Wanted, uses: [Use]) -> Draft? {
-  after = draft.spliced(wanted.from, wanted.to, uses) catch _ { return none }
+  after = draft.spliced(wanted.start, wanted.end, uses) catch _ { return none }
   if after.is_too_long() { none } else { after }
 }
 
 fn try_splice(draft: Draft, wanted: Wanted, uses: [Use], links_before: Size) -> Fit? {
-  require wanted.from <= wanted.to <= draft.sections.size
+  require wanted.start <= wanted.end <= draft.sections.size
   claim if result is some(fit) {
     fit.uses == uses
       and fit.links_before == links_before
@@ -249,7 +250,7 @@ fn try_splice(draft: Draft, wanted: Wanted, uses: [Use], links_before: Size) -> 
 // Returns the first fits. `links` are in order of id, with each as written before its mirror image.
 // The splice has to be one that's accepted as it is.
 pub fn find(draft: Draft, wanted: Wanted, links: [Link]) -> Fitting {
-  require wanted.from <= wanted.to <= draft.sections.size
+  require wanted.start <= wanted.end <= draft.sections.size
   claim if succeeds { result.fits.size <= 5 }
   claim if succeeds {
     every fit in result.fits {
@@ -265,7 +266,7 @@ pub fn find(draft: Draft, wanted: Wanted, links: [Link]) -> Fitting {
   var fitting = Fitting { beats_to_fill: gap.beats, fits: [] }
 
   // No link goes between the inserted phrases, so a break there can't be mended.
-  for at in wanted.from + 1..wanted.from + wanted.uses.size {
+  for at in wanted.start + 1..wanted.start + wanted.uses.size {
     if stances_before(unlinked, at) != stances_at(unlinked, at) { return fitting }
   }
 

@@ -26,23 +26,23 @@ fn Question.ask(self) -> Fitting {
 
 // ## The model
 
-fn moves_in(draft: Draft, from: Int, to: Int, who: Partner) -> List<Move> {
-  offset = draft.sections[..from].sum(section => Int(section.sizes.of(who)))
-  size = draft.sections[from..to].sum(section => Int(section.sizes.of(who)))
+fn moves_in(draft: Draft, start: Int, end: Int, who: Partner) -> List<Move> {
+  offset = draft.sections[..start].sum(section => Int(section.sizes.of(who)))
+  size = draft.sections[start..end].sum(section => Int(section.sizes.of(who)))
   draft.tracks.of(who).steps[offset..offset + size].map(step => step.move)
 }
 
-fn beats_in(draft: Draft, from: Int, to: Int, who: Partner) -> Beats {
-  moves_in(draft, from, to, who).sum(move => move.beats)
+fn beats_in(draft: Draft, start: Int, end: Int, who: Partner) -> Beats {
+  moves_in(draft, start, end, who).sum(move => move.beats)
 }
 
 // How long the new passage has to be.
 fn Question.length(self, who: Partner) -> Beats {
-  earlier = beats_in(@draft, 0, @wanted.from, who)
+  earlier = beats_in(@draft, 0, @wanted.start, who)
   match (@wanted.resume_on, @draft.music_beats) {
     (some(beat), _) => beat - 1 - earlier
-    (none, some(music)) if @wanted.to == @draft.sections.size => music - earlier
-    else => beats_in(@draft, @wanted.from, @wanted.to, who)
+    (none, some(music)) if @wanted.end == @draft.sections.size => music - earlier
+    else => beats_in(@draft, @wanted.start, @wanted.end, who)
   }
 }
 
@@ -57,18 +57,19 @@ fn is_lost(accent: Accent, draft: Draft) -> Bool {
 }
 
 fn Question.judge(self, uses: [Use], links_before: Int) -> Fit? {
-  after = @draft.spliced(@wanted.from, @wanted.to, uses) catch _ { return none }
+  after = @draft.spliced(@wanted.start, @wanted.end, uses) catch _ { return none }
   if after.sections.size > 200 { return none }
-  (from, to) = (@wanted.from, @wanted.from + uses.size)
+  (start, end) = (@wanted.start, @wanted.start + uses.size)
   for who in Partner.all {
     if after.tracks.of(who).steps.size > 1000 { return none }
-    joined = moves_in(after, max(from - 1, 0), min(to + 1, after.sections.size), who)
+    joined = moves_in(after, max(start - 1, 0), min(end + 1, after.sections.size), who)
     for at in 1..joined.size {
       if joined[at - 1].end != joined[at].start { return none }
     }
 
-    if beats_in(after, from, to, who) != @length(who) { return none }
-    if @wanted.start_on is some(beat) and 1 + beats_in(after, 0, from + links_before, who) != beat {
+    if beats_in(after, start, end, who) != @length(who) { return none }
+    if @wanted.start_on is some(beat)
+        and 1 + beats_in(after, 0, start + links_before, who) != beat {
       return none
     }
   }
@@ -172,14 +173,14 @@ fn drawn_question(edit rng: random.Rng) -> Question? {
     step_id: 1 + rng.below(4),
   })
 
-  from = rng.below(min(draft.sections.size, 2) + 1)
-  to = from + rng.below(draft.sections.size - from + 1)
-  var wanted = Wanted { from, to, uses: drawn_uses(edit rng, library, rng.below(3)) }
+  start = rng.below(min(draft.sections.size, 2) + 1)
+  end = start + rng.below(draft.sections.size - start + 1)
+  var wanted = Wanted { start, end, uses: drawn_uses(edit rng, library, rng.below(3)) }
   for edit use in wanted.uses {
-    if from < to and rng.below(4) == 0 { use.from_section = from + rng.below(to - from) }
+    if start < end and rng.below(4) == 0 { use.from_section = start + rng.below(end - start) }
   }
 
-  begins = 1 + beats_in(draft, 0, from, :lead)
+  begins = 1 + beats_in(draft, 0, start, :lead)
   if rng.below(2) == 0 {
     wanted.resume_on = begins + Beats(wanted.uses.size + rng.below(6))
   }
@@ -188,7 +189,7 @@ fn drawn_question(edit rng: random.Rng) -> Question? {
     wanted.start_on = begins + Beats(rng.below(3))
   }
 
-  _ = draft.spliced(from, to, wanted.uses) catch _ { return none }
+  _ = draft.spliced(start, end, wanted.uses) catch _ { return none }
   Question { library, draft, wanted }
 }
 
@@ -220,8 +221,8 @@ fn replacing(library: [Entry], sections: [Int], inserted: [Int], resume_on: Beat
     library: copy library,
     draft: Draft().spliced(0, 0, sections.map(id => use_of(library, id))),
     wanted: Wanted {
-      from: 0,
-      to: sections.size,
+      start: 0,
+      end: sections.size,
       uses: inserted.map(id => use_of(library, id)),
       resume_on,
     },

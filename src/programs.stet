@@ -149,7 +149,7 @@ fn list_fits(coach: Coach, request: http.Request, id: Int, sent: TimedSplice) ->
     fail error.bad_request("`start_on` needs a phrase to insert.", code: "nothing_to_start")
   }
 
-  wanted = fits.Wanted { from: asked.at, to: asked.at + asked.remove, uses, start_on, resume_on }
+  wanted = fits.Wanted { start: asked.at, end: asked.at + asked.remove, uses, start_on, resume_on }
   request.compute(() => {
     fitting = fits.find(draft, wanted, links) catch SearchTooLarge {} {
       fail error.conflict(

@@ -69,35 +69,35 @@ pub spec fn has_repeat(steps: [Step], homes: [Home]) -> Bool {
   }
 }
 
-// Returns this track with `wanted` in place of the steps in `from..to`. Those that `wanted` has too
-// keep their ids, even if they've been mirrored, edited or reordered, so long as their homes are
-// named alike.
-pub fn Track.replaced(self, from: Size, to: Size, wanted: [PhraseStep], homes: Homes) -> Track {
-  require from <= to <= @steps.size
-  require homes.before.size == to - from and homes.after.size == wanted.size
+// Returns this track with `wanted` in place of the steps in `start..end`. Those that `wanted` has
+// too keep their ids, even if they've been mirrored, edited or reordered, so long as their homes
+// are named alike.
+pub fn Track.replaced(self, start: Size, end: Size, wanted: [PhraseStep], homes: Homes) -> Track {
+  require start <= end <= @steps.size
+  require homes.before.size == end - start and homes.after.size == wanted.size
 
   // The passage is what was asked for, and the rest is as it was.
   claim if succeeds {
-    result.steps.size == @steps.size - (to - from) + wanted.size
-      and result.steps[..from] == @steps[..from]
-      and result.steps[from + wanted.size..] == @steps[to..]
+    result.steps.size == @steps.size - (end - start) + wanted.size
+      and result.steps[..start] == @steps[..start]
+      and result.steps[start + wanted.size..] == @steps[end..]
       and every at, step in wanted {
-        result.steps[from + at].move == step.move and result.steps[from + at].source == step.id
+        result.steps[start + at].move == step.move and result.steps[start + at].source == step.id
       }
   }
 
   // Feedback stays with a step that's still there, and is set aside if it isn't.
   claim if succeeds {
-    result.passes_on(self, @steps[from..to], result.steps[from..from + wanted.size], homes)
+    result.passes_on(self, @steps[start..end], result.steps[start..start + wanted.size], homes)
   }
 
   // Feedback never lands on another step, now or after a later change.
   claim if succeeds { result.keeps_ids_of(self) }
 
   // It's only refused if the passage has a step twice.
-  claim if fails { has_repeat(@steps[from..to], homes.before) }
+  claim if fails { has_repeat(@steps[start..end], homes.before) }
 
-  removed = @steps[from..to]
+  removed = @steps[start..end]
   origins = pairing.pair_up(
     List.filled_by(removed.size, at => Place {
       source: removed[at].source,
@@ -130,5 +130,5 @@ pub fn Track.replaced(self, from: Size, to: Size, wanted: [PhraseStep], homes: H
     passage.push(Step { id, source: step.id, move: step.move })
   }
 
-  Track { steps: @steps[..from] + passage + @steps[to..], next_id }
+  Track { steps: @steps[..start] + passage + @steps[end..], next_id }
 }

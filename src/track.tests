@@ -6,14 +6,14 @@ fn steps(letters: Str) -> List<PhraseStep> {
 }
 
 // All the steps are in one phrase. draft.tests has passages with several.
-fn Track.with_letters(self, from: Size, to: Size, letters: Str) -> Track {
+fn Track.with_letters(self, start: Size, end: Size, letters: Str) -> Track {
   home = Home { phrase_id: 1, is_mirrored: false }
-  homes = Homes { before: List.filled(to - from, home), after: List.filled(letters.size, home) }
-  @replaced(from, to, steps(letters), homes)
+  homes = Homes { before: List.filled(end - start, home), after: List.filled(letters.size, home) }
+  @replaced(start, end, steps(letters), homes)
 }
 
-fn ids_after(before: Str, from: Size, to: Size, wanted: Str) -> List<Int> {
-  Track().with_letters(0, 0, before).with_letters(from, to, wanted).steps.map(step => step.id)
+fn ids_after(before: Str, start: Size, end: Size, wanted: Str) -> List<Int> {
+  Track().with_letters(0, 0, before).with_letters(start, end, wanted).steps.map(step => step.id)
 }
 
 test "a step that's still in the passage keeps its id" {

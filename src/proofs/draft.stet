@@ -35,34 +35,34 @@ spec fn is_laid_out(
 proof fn offset_inside(
   before: Draft,
   after: Draft,
-  from: Int,
-  to: Int,
+  start: Int,
+  end: Int,
   added: [Section],
   at: Int,
   partner: Partner,
 ) {
-  require 0 <= from <= to <= before.sections.size and 0 <= at <= added.size
-  require after.sections == before.sections[..from] + added + before.sections[to..]
-  claim after.steps_before(from + at, partner)
-    == before.steps_before(from, partner) + step_count(added[..at], partner)
+  require 0 <= start <= end <= before.sections.size and 0 <= at <= added.size
+  require after.sections == before.sections[..start] + added + before.sections[end..]
+  claim after.steps_before(start + at, partner)
+    == before.steps_before(start, partner) + step_count(added[..at], partner)
 }
 
 // A section that's laid out in `wanted` is still there once `wanted` is in the track.
 proof fn new_section_shows(
   before: Draft,
   after: Draft,
-  from: Int,
-  to: Int,
+  start: Int,
+  end: Int,
   added: [Section],
   at: Int,
   partner: Partner,
   wanted: [PhraseStep],
   use: Use,
 ) {
-  require 0 <= from <= to <= before.sections.size and is_laid_out(added, at, partner, wanted, use)
-  require after.sections == before.sections[..from] + added + before.sections[to..]
+  require 0 <= start <= end <= before.sections.size and is_laid_out(added, at, partner, wanted, use)
+  require after.sections == before.sections[..start] + added + before.sections[end..]
 
-  spec first = before.steps_before(from, partner)
+  spec first = before.steps_before(start, partner)
   spec steps = after.tracks.of(partner).steps
 
   require first + wanted.size <= steps.size
@@ -71,18 +71,18 @@ proof fn new_section_shows(
   }
 
   claim is_skated_as(
-    after.passage(from + at, from + at + 1, partner),
+    after.passage(start + at, start + at + 1, partner),
     use.phrase.parts.of(partner),
     use.is_mirrored,
   )
 
-  offset_inside(before, after, from, to, added, at, partner)
+  offset_inside(before, after, start, end, added, at, partner)
 }
 
-proof fn offsets_grow(draft: Draft, from: Int, to: Int, partner: Partner) {
-  require 0 <= from <= to <= draft.sections.size
-  claim draft.steps_before(to, partner)
-    == draft.steps_before(from, partner) + step_count(draft.sections[from..to], partner)
+proof fn offsets_grow(draft: Draft, start: Int, end: Int, partner: Partner) {
+  require 0 <= start <= end <= draft.sections.size
+  claim draft.steps_before(end, partner)
+    == draft.steps_before(start, partner) + step_count(draft.sections[start..end], partner)
 }
 
 // The two drafts begin with the same `count` sections.
@@ -90,10 +90,10 @@ proof fn earlier_section_stays(before: Draft, after: Draft, count: Int, at: Int,
   require 0 <= at < count <= min(before.sections.size, after.sections.size)
   require after.sections[..count] == before.sections[..count]
 
-  spec end = before.steps_before(count, partner)
+  spec next = before.steps_before(count, partner)
 
-  require end <= after.tracks.of(partner).steps.size
-  require after.tracks.of(partner).steps[..end] == before.tracks.of(partner).steps[..end]
+  require next <= after.tracks.of(partner).steps.size
+  require after.tracks.of(partner).steps[..next] == before.tracks.of(partner).steps[..next]
 
   claim after.section(at, partner) == before.section(at, partner)
 }
@@ -153,161 +153,168 @@ spec fn section_of(sections: [Section], i: Int, partner: Partner) -> Int {
   }
 }
 
-// The same as `are_homes_in`, but in terms of the steps of a draft's sections `from..to`.
+// The same as `are_homes_in`, but in terms of the steps of a draft's sections `start..end`.
 spec fn Draft.has_homes(
   self,
-  from: Int,
-  to: Int,
+  start: Int,
+  end: Int,
   named: [Int?],
   homes: [Home],
   partner: Partner,
 ) -> Bool {
-  steps = @passage(from, to, partner)
-  named.size == to - from
+  steps = @passage(start, end, partner)
+  named.size == end - start
     and homes.size == steps.size
     and (every i, step in steps {
       any at in 0..named.size {
-        @section(from + at, partner).has(step) and homes[i].named == named[at]
+        @section(start + at, partner).has(step) and homes[i].named == named[at]
       }
     })
     and every at in 0..named.size {
-      every step in @section(from + at, partner) {
+      every step in @section(start + at, partner) {
         any i in 0..steps.size { steps[i] == step and homes[i].named == named[at] }
       }
     }
 }
 
-proof fn step_in_section(draft: Draft, from: Int, to: Int, at: Int, i: Int, partner: Partner) {
-  require 0 <= from <= to <= draft.sections.size
-  require is_step_of(draft.sections[from..to], at, i, partner)
-  claim 0 <= i < draft.passage(from, to, partner).size
-    and draft.section(from + at, partner).has(draft.passage(from, to, partner)[i])
+proof fn step_in_section(draft: Draft, start: Int, end: Int, at: Int, i: Int, partner: Partner) {
+  require 0 <= start <= end <= draft.sections.size
+  require is_step_of(draft.sections[start..end], at, i, partner)
+  claim 0 <= i < draft.passage(start, end, partner).size
+    and draft.section(start + at, partner).has(draft.passage(start, end, partner)[i])
 
-  offsets_grow(draft, from, from + at, partner)
+  offsets_grow(draft, start, start + at, partner)
 }
 
-proof fn step_in_passage(draft: Draft, from: Int, to: Int, at: Int, k: Int, partner: Partner) {
-  require 0 <= from <= from + at < to <= draft.sections.size
-  require 0 <= k < draft.section(from + at, partner).size
+proof fn step_in_passage(draft: Draft, start: Int, end: Int, at: Int, k: Int, partner: Partner) {
+  require 0 <= start <= start + at < end <= draft.sections.size
+  require 0 <= k < draft.section(start + at, partner).size
 
-  spec i = step_count(draft.sections[from..to][..at], partner) + k
-  claim is_step_of(draft.sections[from..to], at, i, partner)
-    and 0 <= i < draft.passage(from, to, partner).size
-    and draft.passage(from, to, partner)[i] == draft.section(from + at, partner)[k]
+  spec i = step_count(draft.sections[start..end][..at], partner) + k
+  claim is_step_of(draft.sections[start..end], at, i, partner)
+    and 0 <= i < draft.passage(start, end, partner).size
+    and draft.passage(start, end, partner)[i] == draft.section(start + at, partner)[k]
 }
 
 proof fn homes_by_section(
   draft: Draft,
-  from: Int,
-  to: Int,
+  start: Int,
+  end: Int,
   named: [Int?],
   homes: [Home],
   partner: Partner,
 ) {
-  require 0 <= from <= to <= draft.sections.size
-  require are_homes_in(homes, draft.sections[from..to], named, partner)
-  claim draft.has_homes(from, to, named, homes, partner)
+  require 0 <= start <= end <= draft.sections.size
+  require are_homes_in(homes, draft.sections[start..end], named, partner)
+  claim draft.has_homes(start, end, named, homes, partner)
 
-  spec steps = draft.passage(from, to, partner)
-  offsets_grow(draft, from, to, partner)
+  spec steps = draft.passage(start, end, partner)
+  offsets_grow(draft, start, end, partner)
   prove every i, step in steps {
     any at in 0..named.size {
-      draft.section(from + at, partner).has(step) and homes[i].named == named[at]
+      draft.section(start + at, partner).has(step) and homes[i].named == named[at]
     }
   } by {
-    step_in_section(draft, from, to, section_of(draft.sections[from..to], i, partner), i, partner)
+    step_in_section(
+      draft,
+      start,
+      end,
+      section_of(draft.sections[start..end], i, partner),
+      i,
+      partner,
+    )
   }
 
   prove every at in 0..named.size {
-    every k, step in draft.section(from + at, partner) {
+    every k, step in draft.section(start + at, partner) {
       any i in 0..steps.size { steps[i] == step and homes[i].named == named[at] }
     }
   } by {
-    step_in_passage(draft, from, to, at, k, partner)
+    step_in_passage(draft, start, end, at, k, partner)
   }
 }
 
-// Whether each section from `from` on has its own number if one of `uses` names it, and else none.
-spec fn are_names_by(names: [Int?], from: Int, uses: [Use]) -> Bool {
+// Whether each section from `start` on has its own number if one of `uses` names it, and else none.
+spec fn are_names_by(names: [Int?], start: Int, uses: [Use]) -> Bool {
   every at, name in names {
     match name {
-      some(named) => named == from + at and is_named(from + at, uses)
-      none => not is_named(from + at, uses)
+      some(named) => named == start + at and is_named(start + at, uses)
+      none => not is_named(start + at, uses)
     }
   }
 }
 
 proof fn repeat_is_unnamed(
   draft: Draft,
-  from: Int,
-  to: Int,
+  start: Int,
+  end: Int,
   uses: [Use],
   names: [Int?],
   homes: [Home],
   partner: Partner,
 ) {
-  require 0 <= from <= to <= draft.sections.size
-  require are_names_by(names, from, uses) and draft.has_homes(from, to, names, homes, partner)
-  claim if track.has_repeat(draft.passage(from, to, partner), homes) {
-    draft.repeats_a_step(from, to, uses, partner)
+  require 0 <= start <= end <= draft.sections.size
+  require are_names_by(names, start, uses) and draft.has_homes(start, end, names, homes, partner)
+  claim if track.has_repeat(draft.passage(start, end, partner), homes) {
+    draft.repeats_a_step(start, end, uses, partner)
   }
 }
 
-// Whether these are the steps that `uses` put in at `from`, each in a home that's named as its use
+// Whether these are the steps that `uses` put in at `start`, each in a home that's named as its use
 // is.
-spec fn Draft.has_homes_of(self, from: Int, uses: [Use], homes: [Home], partner: Partner) -> Bool {
-  steps = @passage(from, from + uses.size, partner)
+spec fn Draft.has_homes_of(self, start: Int, uses: [Use], homes: [Home], partner: Partner) -> Bool {
+  steps = @passage(start, start + uses.size, partner)
   homes.size == steps.size
     and (every i, step in steps {
       any at, use in uses {
         homes[i].named == use.from_section
           and use.has_step(step, partner)
-          and @section(from + at, partner).has(step)
+          and @section(start + at, partner).has(step)
       }
     })
     and every at, use in uses {
-      (every step in @section(from + at, partner) {
+      (every step in @section(start + at, partner) {
         any i in 0..steps.size { steps[i] == step and homes[i].named == use.from_section }
       })
         and every own in use.phrase.parts.of(partner) {
-          @section(from + at, partner).any(step => step.source == own.id)
+          @section(start + at, partner).any(step => step.source == own.id)
         }
     }
 }
 
 proof fn homes_by_use(
   draft: Draft,
-  from: Int,
+  start: Int,
   uses: [Use],
   names: [Int?],
   homes: [Home],
   partner: Partner,
 ) {
   require names.size == uses.size and every at, use in uses { names[at] == use.from_section }
-  require every at, use in uses { draft.has_use(from + at, use) }
-  require draft.has_homes(from, from + uses.size, names, homes, partner)
-  claim draft.has_homes_of(from, uses, homes, partner)
+  require every at, use in uses { draft.has_use(start + at, use) }
+  require draft.has_homes(start, start + uses.size, names, homes, partner)
+  claim draft.has_homes_of(start, uses, homes, partner)
 }
 
-// What's known of one partner's steps once `uses` have replaced the sections `from..to`.
+// What's known of one partner's steps once `uses` have replaced the sections `start..end`.
 spec fn is_splice(
   before: Draft,
   after: Draft,
-  from: Int,
-  to: Int,
+  start: Int,
+  end: Int,
   uses: [Use],
   names: [Int?],
   homes: Homes,
   partner: Partner,
 ) -> Bool {
-  names_sections_once(uses, from, to)
-    and are_names_by(names, from, uses)
-    and before.has_homes(from, to, names, homes.before, partner)
-    and after.has_homes_of(from, uses, homes.after, partner)
+  names_sections_once(uses, start, end)
+    and are_names_by(names, start, uses)
+    and before.has_homes(start, end, names, homes.before, partner)
+    and after.has_homes_of(start, uses, homes.after, partner)
     and after.tracks.of(partner).passes_on(
       before.tracks.of(partner),
-      before.passage(from, to, partner),
-      after.passage(from, from + uses.size, partner),
+      before.passage(start, end, partner),
+      after.passage(start, start + uses.size, partner),
       homes,
     )
 }
@@ -315,21 +322,21 @@ spec fn is_splice(
 proof fn named_use_inherits(
   before: Draft,
   after: Draft,
-  from: Int,
-  to: Int,
+  start: Int,
+  end: Int,
   uses: [Use],
   names: [Int?],
   homes: Homes,
   partner: Partner,
   at: Int,
 ) {
-  require is_splice(before, after, from, to, uses, names, homes, partner) and 0 <= at < uses.size
+  require is_splice(before, after, start, end, uses, names, homes, partner) and 0 <= at < uses.size
   claim if uses[at].from_section is some(named) {
-    after.inherits(from + at, before, named, uses[at], partner)
+    after.inherits(start + at, before, named, uses[at], partner)
   }
 
   if uses[at].from_section is some(named) {
-    prove names[named - from] == named
+    prove names[named - start] == named
     prove every other in 0..uses.size {
       if uses[other].from_section == named { other == at }
     }
@@ -339,62 +346,65 @@ proof fn named_use_inherits(
 proof fn unnamed_section_is_shared_out(
   before: Draft,
   after: Draft,
-  from: Int,
-  to: Int,
+  start: Int,
+  end: Int,
   uses: [Use],
   names: [Int?],
   homes: Homes,
   partner: Partner,
   section: Int,
 ) {
-  require is_splice(before, after, from, to, uses, names, homes, partner) and from <= section < to
+  require is_splice(before, after, start, end, uses, names, homes, partner)
+    and start <= section < end
   require not is_named(section, uses)
-  claim after.shares_out(from, before, section, uses, partner)
+  claim after.shares_out(start, before, section, uses, partner)
 
-  prove names[section - from] is none
+  prove names[section - start] is none
 }
 
 // Takes what a track says about its steps' homes, and says it about the sections that have them.
 proof fn ids_follow_names(
   before: Draft,
   after: Draft,
-  from: Int,
-  to: Int,
+  start: Int,
+  end: Int,
   uses: [Use],
   old_names: [Int?],
   new_names: [Int?],
   homes: Homes,
   partner: Partner,
 ) {
-  spec end = from + uses.size
+  spec next = start + uses.size
 
-  require 0 <= from and end <= after.sections.size
-  require names_sections_once(uses, from, to) and are_names_by(old_names, from, uses)
+  require 0 <= start and next <= after.sections.size
+  require names_sections_once(uses, start, end) and are_names_by(old_names, start, uses)
   require new_names.size == uses.size
   require every at, use in uses { new_names[at] == use.from_section }
-  require every at, use in uses { after.has_use(from + at, use) }
-  require before.has_homes(from, to, old_names, homes.before, partner)
-  require are_homes_in(homes.after, after.sections[from..end], new_names, partner)
+  require every at, use in uses { after.has_use(start + at, use) }
+  require before.has_homes(start, end, old_names, homes.before, partner)
+  require are_homes_in(homes.after, after.sections[start..next], new_names, partner)
   require after.tracks.of(partner).passes_on(
     before.tracks.of(partner),
-    before.passage(from, to, partner),
-    after.passage(from, end, partner),
+    before.passage(start, end, partner),
+    after.passage(start, next, partner),
     homes,
   )
 
   claim every at, use in uses {
-    if use.from_section is some(named) { after.inherits(from + at, before, named, use, partner) }
+    if use.from_section is some(named) { after.inherits(start + at, before, named, use, partner) }
   } by {
-    homes_by_section(after, from, end, new_names, homes.after, partner)
-    homes_by_use(after, from, uses, new_names, homes.after, partner)
-    named_use_inherits(before, after, from, to, uses, old_names, homes, partner, at)
+    homes_by_section(after, start, next, new_names, homes.after, partner)
+    homes_by_use(after, start, uses, new_names, homes.after, partner)
+    named_use_inherits(before, after, start, end, uses, old_names, homes, partner, at)
   }
 
-  claim every section in from..to {
-    if not is_named(section, uses) { after.shares_out(from, before, section, uses, partner) }
+  claim every section in start..end {
+    if not is_named(section, uses) { after.shares_out(start, before, section, uses, partner) }
   } by {
-    homes_by_section(after, from, end, new_names, homes.after, partner)
-    homes_by_use(after, from, uses, new_names, homes.after, partner)
-    unnamed_section_is_shared_out(before, after, from, to, uses, old_names, homes, partner, section)
+    homes_by_section(after, start, next, new_names, homes.after, partner)
+    homes_by_use(after, start, uses, new_names, homes.after, partner)
+    unnamed_section_is_shared_out(
+      before, after, start, end, uses, old_names, homes, partner, section,
+    )
   }
 }

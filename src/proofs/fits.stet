@@ -5,12 +5,12 @@ part of fits
 proof fn later_steps_stay(after: Draft, draft: Draft, wanted: Wanted, fit: Fit, who: Partner) {
   spec then = draft.tracks.of(who).steps
   spec now = after.tracks.of(who).steps
-  spec was = draft.steps_before(wanted.to, who)
+  spec was = draft.steps_before(wanted.end, who)
 
-  require wanted.to <= draft.sections.size and wanted.from + fit.uses.size <= after.sections.size
-  require after.sections[wanted.from + fit.uses.size..] == draft.sections[wanted.to..]
+  require wanted.end <= draft.sections.size and wanted.start + fit.uses.size <= after.sections.size
+  require after.sections[wanted.start + fit.uses.size..] == draft.sections[wanted.end..]
   require then.size - was <= now.size and now[now.size - (then.size - was)..] == then[was..]
   require lands(after, draft, wanted, fit, who)
 
-  claim if wanted.resume_on is none { keeps_later_beats(after, draft, wanted.to, who) }
+  claim if wanted.resume_on is none { keeps_later_beats(after, draft, wanted.end, who) }
 }
