@@ -67,9 +67,10 @@ pub fn Draft.start_of(self, section: Size, partner: Partner) -> Size {
   }
 }
 
-// A phrase as it is in the library, and which way round to skate it. A splice may say which section
-// it was, by that section's number before the splice.
-pub data Use { phrase_id: Int, is_mirrored: Bool, phrase: Phrase, from_section: Int? = none }
+// A phrase as it is in the library, and which way round to skate it. Its `origin` is the section
+// that it was, if the splice says so, by that section's number before the splice. A request calls
+// that `from`.
+pub data Use { phrase_id: Int, is_mirrored: Bool, phrase: Phrase, origin: Int? = none }
 
 // Whether these are the steps of `part`, in order and the right way round.
 spec fn is_skated_as(steps: [Step], part: [PhraseStep], is_mirrored: Bool) -> Bool {
@@ -143,39 +144,39 @@ fn lay_out(uses: [Use]) -> Layout {
   Layout { sections, lead, follow }
 }
 
-// Returns the home of each of that partner's steps in these sections, given what each is `named`.
-fn homes_in(sections: [Section], named: [Int?], partner: Partner) -> List<Home> {
-  require named.size == sections.size
-  claim are_homes_in(result, sections, named, partner)
+// Returns the home of each of that partner's steps in these sections, given each section's origin.
+fn homes_in(sections: [Section], origins: [Int?], partner: Partner) -> List<Home> {
+  require origins.size == sections.size
+  claim are_homes_in(result, sections, origins, partner)
 
   var homes = List<Home>()
   for at, Section { phrase_id, is_mirrored, sizes } in sections {
-    invariant are_homes_in(homes, sections[..at], named[..at], partner)
+    invariant are_homes_in(homes, sections[..at], origins[..at], partner)
 
-    homes.grow_by(sizes.of(partner), Home { phrase_id, is_mirrored, named: named[at] })
+    homes.grow_by(sizes.of(partner), Home { phrase_id, is_mirrored, origin: origins[at] })
   }
 
   homes
 }
 
-// The use at `at` names a section that's outside the passage, or that an earlier one names.
-pub data BadFrom { at: Int }
+// The use at `at` has an origin that's outside the passage, or that an earlier one has.
+pub data BadOrigin { at: Int }
 
-spec fn names_sections_once(uses: [Use], start: Int, end: Int) -> Bool {
+spec fn has_valid_origins(uses: [Use], start: Int, end: Int) -> Bool {
   every at, use in uses {
-    if use.from_section is some(named) {
-      start <= named < end and every earlier in 0..at { uses[earlier].from_section != named }
+    if use.origin is some(origin) {
+      start <= origin < end and every earlier in 0..at { uses[earlier].origin != origin }
     }
   }
 }
 
-fn check_named_sections(uses: [Use], start: Size, end: Size) {
-  claim succeeds == names_sections_once(uses, start, end)
+fn check_origins(uses: [Use], start: Size, end: Size) {
+  claim succeeds == has_valid_origins(uses, start, end)
 
   for at, use in uses {
-    named = use.from_section else continue
-    if not start <= named < end or uses[..at].any(earlier => earlier.from_section == named) {
-      fail BadFrom { at }
+    origin = use.origin else continue
+    if not start <= origin < end or uses[..at].any(earlier => earlier.origin == origin) {
+      fail BadOrigin { at }
     }
   }
 }
@@ -186,21 +187,21 @@ spec fn Use.has_step(self, was: Step, partner: Partner) -> Bool {
   @phrase.parts.of(partner).any(step => step.id == was.source)
 }
 
-spec fn is_named(section: Int, uses: [Use]) -> Bool {
-  uses.any(use => use.from_section is some(named) and named == section)
+spec fn is_origin(section: Int, uses: [Use]) -> Bool {
+  uses.any(use => use.origin is some(origin) and origin == section)
 }
 
-// Whether the steps of `before`'s section `named` keep their ids in the section at `at` if `use`
+// Whether the steps of `before`'s section `origin` keep their ids in the section at `at` if `use`
 // has them, and are otherwise removed. The other steps at `at` are new.
 spec fn Draft.inherits(
   self,
   at: Int,
   before: Draft,
-  named: Int,
+  origin: Int,
   use: Use,
   partner: Partner,
 ) -> Bool {
-  (then, now) = (before.section(named, partner), @section(at, partner))
+  (then, now) = (before.section(origin, partner), @section(at, partner))
   (every step in now {
     has_id(then, step.id) or step.id >= before.tracks.of(partner).next_id
   })
@@ -214,7 +215,7 @@ spec fn Draft.inherits(
 }
 
 // Whether the steps of `before`'s `section` keep their ids among the `uses` that begin at `start`
-// if one that names no section has them, and are otherwise removed.
+// if one with no origin has them, and are otherwise removed.
 spec fn Draft.shares_out(
   self,
   start: Int,
@@ -224,7 +225,7 @@ spec fn Draft.shares_out(
   partner: Partner,
 ) -> Bool {
   every was in before.section(section, partner) {
-    if uses.any(use => use.from_section is none and use.has_step(was, partner)) {
+    if uses.any(use => use.origin is none and use.has_step(was, partner)) {
       has_id(@passage(start, start + uses.size, partner), was.id)
     } else {
       not has_id(@tracks.of(partner).steps, was.id)
@@ -232,11 +233,11 @@ spec fn Draft.shares_out(
   }
 }
 
-// Whether a step is in `start..end` twice, within one section or in two that `uses` don't name.
+// Whether a step is in `start..end` twice, within one section or in two that aren't origins.
 spec fn Draft.repeats_a_step(self, start: Int, end: Int, uses: [Use], partner: Partner) -> Bool {
   any one in start..end {
     any other in start..end {
-      (one == other or not (is_named(one, uses) or is_named(other, uses)))
+      (one == other or not (is_origin(one, uses) or is_origin(other, uses)))
         and share_a_step(@section(one, partner), @section(other, partner))
     }
   }
@@ -289,9 +290,7 @@ pub fn Draft.spliced(self, start: Size, end: Size, uses: [Use]) -> Draft {
   claim if succeeds {
     every partner: Partner {
       every at, use in uses {
-        if use.from_section is some(named) {
-          result.inherits(start + at, self, named, use, partner)
-        }
+        if use.origin is some(origin) { result.inherits(start + at, self, origin, use, partner) }
       }
     }
   }
@@ -301,7 +300,7 @@ pub fn Draft.spliced(self, start: Size, end: Size, uses: [Use]) -> Draft {
   claim if succeeds {
     every partner: Partner {
       every section in start..end {
-        if not is_named(section, uses) { result.shares_out(start, self, section, uses, partner) }
+        if not is_origin(section, uses) { result.shares_out(start, self, section, uses, partner) }
       }
     }
   }
@@ -309,31 +308,31 @@ pub fn Draft.spliced(self, start: Size, end: Size, uses: [Use]) -> Draft {
   // Feedback never lands on another step.
   claim if succeeds { result.keeps_ids_of(self) }
 
-  claim (fails BadFrom) == not names_sections_once(uses, start, end)
+  claim (fails BadOrigin) == not has_valid_origins(uses, start, end)
 
-  // Otherwise it's only refused if a partner skates a step twice in the sections that aren't named.
-  // No phrase has a step twice, but that isn't known here.
-  claim if fails and names_sections_once(uses, start, end) {
+  // Otherwise it's only refused if a partner skates a step twice in the sections that aren't
+  // origins. No phrase has a step twice, but that isn't known here.
+  claim if fails and has_valid_origins(uses, start, end) {
     any partner: Partner { @repeats_a_step(start, end, uses, partner) }
   }
 
-  check_named_sections(uses, start, end)
+  check_origins(uses, start, end)
   Layout { sections: new_sections, lead, follow } = lay_out(uses)
   spec added = new_sections
-  new_names = uses.map(use => use.from_section)
-  old_names = List.filled_by(end - start, at => {
-    if new_names.has(start + at) { some(start + at) } else { none }
+  new_origins = uses.map(use => use.origin)
+  old_origins = List.filled_by(end - start, at => {
+    if new_origins.has(start + at) { some(start + at) } else { none }
   })
 
   homes = each_partner(who => Homes {
-    before: homes_in(@sections[start..end], old_names, who),
-    after: homes_in(new_sections, new_names, who),
+    before: homes_in(@sections[start..end], old_origins, who),
+    after: homes_in(new_sections, new_origins, who),
   })
 
-  proof homes_by_section(self, start, end, old_names, homes.lead.before, :lead)
-  proof homes_by_section(self, start, end, old_names, homes.follow.before, :follow)
-  proof repeat_is_unnamed(self, start, end, uses, old_names, homes.lead.before, :lead)
-  proof repeat_is_unnamed(self, start, end, uses, old_names, homes.follow.before, :follow)
+  proof homes_by_section(self, start, end, old_origins, homes.lead.before, :lead)
+  proof homes_by_section(self, start, end, old_origins, homes.follow.before, :follow)
+  proof repeat_is_outside_origins(self, start, end, uses, old_origins, homes.lead.before, :lead)
+  proof repeat_is_outside_origins(self, start, end, uses, old_origins, homes.follow.before, :follow)
 
   spliced = Draft {
     sections: @sections[..start] + new_sections + @sections[end..],
@@ -374,9 +373,11 @@ pub fn Draft.spliced(self, start: Size, end: Size, uses: [Use]) -> Draft {
   proof offset_inside(self, spliced, start, end, added, added.size, :lead)
   proof offset_inside(self, spliced, start, end, added, added.size, :follow)
   prove spliced.sections[start..start + uses.size] == added
-  proof ids_follow_names(self, spliced, start, end, uses, old_names, new_names, homes.lead, :lead)
-  proof ids_follow_names(
-    self, spliced, start, end, uses, old_names, new_names, homes.follow, :follow,
+  proof ids_follow_origins(
+    self, spliced, start, end, uses, old_origins, new_origins, homes.lead, :lead,
+  )
+  proof ids_follow_origins(
+    self, spliced, start, end, uses, old_origins, new_origins, homes.follow, :follow,
   )
   spliced
 }

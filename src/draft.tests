@@ -127,8 +127,8 @@ fn steps_in(draft: Draft, at: Size, who: Partner) -> [Step] {
 }
 
 // The passage has a section for each `was`. The splice has a phrase for each `now`, in another
-// order, and names the section if `is_named`.
-data Fate { was: (Pick, Bool)?, now: (Pick, Bool)?, is_named: Bool }
+// order, with that section as its origin if `has_origin`.
+data Fate { was: (Pick, Bool)?, now: (Pick, Bool)?, has_origin: Bool }
 type Fates = List<Fate> where it.size <= 6
 
 // A splice in a draft that has one more section at each end of the passage.
@@ -141,11 +141,11 @@ fn Case.new(passage: [Use], added: [Use]) -> Case {
 
 fn case_of(fates: [Fate], seed: u64) -> Case {
   var passage = List<Use>(), added = List<Use>(), rng = random.new(seed)
-  for Fate { was, now, is_named } in fates {
+  for Fate { was, now, has_origin } in fates {
     if was is some((pick, is_edited)) { passage.push(use_of(pick, is_edited)) }
     if now is some((pick, is_edited)) {
-      from_section = if is_named and was is not none { some(passage.size) } else { none }
-      added.push(Use { ..use_of(pick, is_edited), from_section })
+      origin = if has_origin and was is not none { some(passage.size) } else { none }
+      added.push(Use { ..use_of(pick, is_edited), origin })
     }
   }
 
@@ -162,9 +162,9 @@ test "a named section's steps go to its phrase or are removed, and that phrase's
   case = case_of(fates, seed)
   after = case.after() catch _ { return }
   for at, use in case.added {
-    named = use.from_section else continue
+    origin = use.origin else continue
     for who in Partner.all {
-      (then, now) = (steps_in(case.before, named, who), steps_in(after, 1 + at, who))
+      (then, now) = (steps_in(case.before, origin, who), steps_in(after, 1 + at, who))
       for step in now {
         match then.first_where(was => was.source == step.source) {
           some(was) => expect step.id == was.id
@@ -179,17 +179,17 @@ test "a named section's steps go to its phrase or are removed, and that phrase's
   }
 }
 
-// For each step that an unnamed phrase puts in, its position among the steps of the passage's
-// unnamed sections, or none if it's new. The whole is none if the splice is refused.
-fn Case.unnamed_origins(self, who: Partner) -> List<Int?>? {
+// For each step that a phrase with no origin puts in, its position among the steps of the sections
+// that aren't origins, or none if it's new. The whole is none if the splice is refused.
+fn Case.other_pairs(self, who: Partner) -> List<Int?>? {
   after = @after() catch _ { return none }
   var then = List<Step>(), now = List<Step>()
   for at in 1..=@passage.size {
-    if not @added.any(use => use.from_section == at) { then.extend(steps_in(@before, at, who)) }
+    if not @added.any(use => use.origin == at) { then.extend(steps_in(@before, at, who)) }
   }
 
   for at, use in @added {
-    if use.from_section is none { now.extend(steps_in(after, 1 + at, who)) }
+    if use.origin is none { now.extend(steps_in(after, 1 + at, who)) }
   }
 
   now.map(step => then.find_where(was => was.id == step.id))
@@ -202,11 +202,9 @@ test "the rest of a passage is paired or refused as if the named sections weren'
   case = case_of(fates, seed)
   var passage = List<Use>()
   for at, use in case.passage {
-    if not case.added.any(each => each.from_section == 1 + at) { passage.push(use) }
+    if not case.added.any(each => each.origin == 1 + at) { passage.push(use) }
   }
 
-  rest = Case(passage, case.added.filter(use => use.from_section is none))
-  for who in Partner.all {
-    expect case.unnamed_origins(who) == rest.unnamed_origins(who)
-  }
+  rest = Case(passage, case.added.filter(use => use.origin is none))
+  for who in Partner.all { expect case.other_pairs(who) == rest.other_pairs(who) }
 }

@@ -149,18 +149,18 @@ fn gap_in(draft: Draft, unlinked: Draft, wanted: Wanted) -> Gap {
 }
 
 // Counts each step that the passage has more than once, and that only a link could put back. A
-// section that's named, and the phrase that names it, are paired apart from the rest.
+// phrase and its origin are paired apart from the rest.
 fn removed_repeats(draft: Draft, wanted: Wanted, who: Partner) -> Map<PhraseStepId, Int> {
   var counts = Map<PhraseStepId, Int>()
   for at in wanted.start..wanted.end {
-    if wanted.uses.any(use => use.from_section == at) { continue }
+    if wanted.uses.any(use => use.origin == at) { continue }
     for step in draft.tracks.of(who).steps[draft.start_of(at, who)..draft.start_of(at + 1, who)] {
       counts.increment(step.source)
     }
   }
 
   for use in wanted.uses {
-    if use.from_section is not none { continue }
+    if use.origin is not none { continue }
     for step in use.phrase.parts.of(who) { counts.swap_remove(step.id) }
   }
 

@@ -177,7 +177,7 @@ fn drawn_question(edit rng: random.Rng) -> Question? {
   end = start + rng.below(draft.sections.size - start + 1)
   var wanted = Wanted { start, end, uses: drawn_uses(edit rng, library, rng.below(3)) }
   for edit use in wanted.uses {
-    if start < end and rng.below(4) == 0 { use.from_section = start + rng.below(end - start) }
+    if start < end and rng.below(4) == 0 { use.origin = start + rng.below(end - start) }
   }
 
   begins = 1 + beats_in(draft, 0, start, :lead)
@@ -266,7 +266,7 @@ test "a step that's repeated only if a named section is counted can be put back 
   library = [entry(0, "B>B:1", "B>B:1"), entry(1, "B>B:4", "B>B:4", false)]
   var question = replacing(library, [0, 0], [1], 6)
   expect phrase_ids(question) == []
-  question.wanted.uses[0].from_section = 1
+  question.wanted.uses[0].origin = 1
   expect phrase_ids(question) == [[1, 0], [0, 1]]
 }
 

@@ -2,19 +2,19 @@
 //
 // A phrase may be used several times, and its copies have the same steps, so a step may be on each
 // side more than once. Those are paired in order, but no step leaves a section that's still there.
-// If the coach says which section a phrase was, those two are paired apart from all the rest.
+// A new phrase and its origin, the section that it was, are paired apart from all the rest.
 import ./phrase { PhraseStepId }
 
 part proofs/pairing
 
-// The use of a phrase that a step is skated in. If a new phrase names the section that it was, both
-// have that section's number as `named`.
-pub data Home { phrase_id: Int, is_mirrored: Bool, named: Int? = none }
+// The use of a phrase that a step is skated in. If a new phrase has an origin, both it and that
+// section have the section's number here.
+pub data Home { phrase_id: Int, is_mirrored: Bool, origin: Int? = none }
 pub data Place { source: PhraseStepId, home: Home }
 
-// Whether these count as the same step. One in a named section is no repeat of any outside it.
+// Whether these count as the same step. Steps with different origins never do.
 fn Place.matches(self, other: Place) -> Bool {
-  @source == other.source and @home.named == other.home.named
+  @source == other.source and @home.origin == other.home.origin
 }
 
 // A passage repeats a step, and there's no telling which of the repeats were meant to stay.
@@ -41,11 +41,11 @@ spec fn has_repeat(places: [Place]) -> Bool {
 // Returns, for each of `after`, the position in `before` of the step that it still is.
 pub fn pair_up(before: [Place], after: [Place]) -> List<Int?> {
   claim if succeeds {
-    result.size == after.size and every at, origin in result {
-      if origin is some(was) {
+    result.size == after.size and every at, pair in result {
+      if pair is some(was) {
         0 <= was < before.size
           and before[was].matches(after[at])
-          and every earlier in 0..at { result[earlier] != origin }
+          and every earlier in 0..at { result[earlier] != pair }
       }
     }
   }
@@ -59,8 +59,8 @@ pub fn pair_up(before: [Place], after: [Place]) -> List<Int?> {
 
   // A phrase that's used as often as before doesn't lose a step to a copy.
   claim if succeeds {
-    every at, origin in result {
-      if origin is some(was) and after[at].home.phrase_id != before[was].home.phrase_id {
+    every at, pair in result {
+      if pair is some(was) and after[at].home.phrase_id != before[was].home.phrase_id {
         in_phrase(after, before[was]) < in_phrase(before, before[was])
       }
     }
@@ -73,11 +73,11 @@ pub fn pair_up(before: [Place], after: [Place]) -> List<Int?> {
   can_leave = before.map(was => in_phrase(after, was) < in_phrase(before, was))
   can_turn = before.map(was => may_turn(was, before, after))
 
-  var spare = List.filled_by(before.size, was => was), origins = List<Int?>()
+  var spare = List.filled_by(before.size, was => was), paired = List<Int?>()
   for done, now in after {
-    invariant origins.size == done
-    invariant every was in spare { 0 <= was < before.size and not origins.has(some(was)) }
-    invariant every was in 0..before.size { spare.has(was) or origins.has(some(was)) }
+    invariant paired.size == done
+    invariant every was in spare { 0 <= was < before.size and not paired.has(some(was)) }
+    invariant every was in 0..before.size { spare.has(was) or paired.has(some(was)) }
     invariant every i in 0..spare.size {
       every j in 0..i { spare[i] != spare[j] }
     }
@@ -96,7 +96,7 @@ pub fn pair_up(before: [Place], after: [Place]) -> List<Int?> {
         }
     })
 
-    origins.push(if found is some(at) { some(spare.remove(at)) } else { none })
+    paired.push(if found is some(at) { some(spare.remove(at)) } else { none })
   }
 
   prove every was in spare {
@@ -106,5 +106,5 @@ pub fn pair_up(before: [Place], after: [Place]) -> List<Int?> {
   }
 
   if spare.any(was => after.any(now => now.matches(before[was]))) { fail Ambiguous {} }
-  origins
+  paired
 }

@@ -8,7 +8,7 @@ import server/row
 import server/verbs { Verbs }
 import ./access { Coach }
 import ./accents { Accent, Accents, Beat }
-import ./draft { BadFrom, Draft, Use, max_sections }
+import ./draft { BadOrigin, Draft, Use, max_sections }
 import ./draft_view { DraftView }
 import ./drafts { Program }
 import ./fits { Fit, SearchTooLarge }
@@ -59,8 +59,9 @@ fn show_draft(coach: Coach, edit tx: Tx, id: Int) -> DraftView {
 
 // ## Splicing
 
-// `from` is the section that the phrase was, as they're numbered before the splice.
-data Inserted is Json { phrase_id: Int, is_mirrored: Bool = false, from: Int? = none }
+data Inserted { phrase_id: Int, is_mirrored: Bool = false, origin: Int? = none }
+Inserted is Json { origin as "from" }
+
 type Insertion = List<Inserted> where it.size <= max_sections
 
 // Removes `remove` sections, starting with the one at `at`, and puts `insert` in their place.
@@ -75,9 +76,9 @@ fn uses_in(edit tx: Tx, coach: Coach, draft: Draft, wanted: Splice) -> List<Use>
   }
 
   var uses = List<Use>()
-  for Inserted { phrase_id, is_mirrored, from } in wanted.insert {
+  for Inserted { phrase_id, is_mirrored, origin } in wanted.insert {
     phrase = library.steps_of(edit tx, coach, phrase_id)
-    uses.push(Use { phrase_id, is_mirrored, phrase, from_section: from })
+    uses.push(Use { phrase_id, is_mirrored, phrase, origin })
   }
 
   uses
@@ -86,7 +87,7 @@ fn uses_in(edit tx: Tx, coach: Coach, draft: Draft, wanted: Splice) -> List<Use>
 fn spliced(draft: Draft, wanted: Splice, uses: [Use]) -> Draft {
   draft.spliced(wanted.at, wanted.at + wanted.remove, uses) catch e {
     match e {
-      BadFrom { at } => fail error.bad_request(
+      BadOrigin { at } => fail error.bad_request(
         "insert[{at}] has a `from` that's repeated, or isn't one of the sections that are removed.",
         code: "bad_from",
       )
@@ -128,7 +129,7 @@ fn fit_view(fit: Fit, asked: Splice) -> FitView {
   insert = fit.uses.map(use => Inserted {
     phrase_id: use.phrase_id,
     is_mirrored: use.is_mirrored,
-    from: use.from_section,
+    origin: use.origin,
   })
 
   FitView { splice: Splice { ..asked, insert }, lost_accents: fit.lost_accents }

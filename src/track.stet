@@ -34,12 +34,12 @@ pub spec fn Track.keeps_ids_of(self, earlier: Track) -> Bool {
 // The home of each step in a passage, and of each in its replacement.
 pub data Homes { before: List<Home>, after: List<Home> }
 
-spec fn Homes.are_named_alike(self, was: Int, now: Int) -> Bool {
-  0 <= was < @before.size and 0 <= now < @after.size and @before[was].named == @after[now].named
+spec fn Homes.have_same_origin(self, was: Int, now: Int) -> Bool {
+  0 <= was < @before.size and 0 <= now < @after.size and @before[was].origin == @after[now].origin
 }
 
-// Whether each of `removed` keeps its id in `added` if that has the same step in a home that's
-// named alike, and is otherwise gone from this track. The rest of `added` are new since `earlier`.
+// Whether each of `removed` keeps its id in `added` if that has the same step with the same
+// origin, and is otherwise gone from this track. The rest of `added` are new since `earlier`.
 pub spec fn Track.passes_on(
   self,
   earlier: Track,
@@ -48,30 +48,30 @@ pub spec fn Track.passes_on(
   homes: Homes,
 ) -> Bool {
   (every i, was in removed {
-    if any at, step in added { step.source == was.source and homes.are_named_alike(i, at) } {
-      any at, step in added { step.id == was.id and homes.are_named_alike(i, at) }
+    if any at, step in added { step.source == was.source and homes.have_same_origin(i, at) } {
+      any at, step in added { step.id == was.id and homes.have_same_origin(i, at) }
     } else {
       not @steps.any(step => step.id == was.id)
     }
   })
     and every at, step in added {
       step.id >= earlier.next_id
-        or any i, was in removed { step.id == was.id and homes.are_named_alike(i, at) }
+        or any i, was in removed { step.id == was.id and homes.have_same_origin(i, at) }
     }
 }
 
-// Whether a step is there twice, in homes that are named alike.
+// Whether a step is there twice, with the same origin or with none.
 pub spec fn has_repeat(steps: [Step], homes: [Home]) -> Bool {
   homes.size == steps.size and any i in 0..steps.size {
     any j in 0..i {
-      steps[i].source == steps[j].source and homes[i].named == homes[j].named
+      steps[i].source == steps[j].source and homes[i].origin == homes[j].origin
     }
   }
 }
 
 // Returns this track with `wanted` in place of the steps in `start..end`. Those that `wanted` has
 // too keep their ids, even if they've been mirrored, edited or reordered, so long as their homes
-// are named alike.
+// have the same origin.
 pub fn Track.replaced(self, start: Size, end: Size, wanted: [PhraseStep], homes: Homes) -> Track {
   require start <= end <= @steps.size
   require homes.before.size == end - start and homes.after.size == wanted.size
@@ -98,7 +98,7 @@ pub fn Track.replaced(self, start: Size, end: Size, wanted: [PhraseStep], homes:
   claim if fails { has_repeat(@steps[start..end], homes.before) }
 
   removed = @steps[start..end]
-  origins = pairing.pair_up(
+  paired = pairing.pair_up(
     List.filled_by(removed.size, at => Place {
       source: removed[at].source,
       home: homes.before[at],
@@ -114,7 +114,7 @@ pub fn Track.replaced(self, start: Size, end: Size, wanted: [PhraseStep], homes:
     }
 
     invariant every at in 0..done {
-      match origins[at] {
+      match paired[at] {
         some(was) => passage[at].id == removed[was].id
         none => @next_id <= passage[at].id < next_id
       }
@@ -126,7 +126,7 @@ pub fn Track.replaced(self, start: Size, end: Size, wanted: [PhraseStep], homes:
     }
 
     var id = next_id
-    if origins[done] is some(was) { id = removed[was].id } else { next_id += 1 }
+    if paired[done] is some(was) { id = removed[was].id } else { next_id += 1 }
     passage.push(Step { id, source: step.id, move: step.move })
   }
 

@@ -123,13 +123,18 @@ proof fn later_section_stays(
   offsets_grow(after, now, at - was + now, partner)
 }
 
-// Whether each step of `sections` has a home that's named as its section is.
-spec fn are_homes_in(homes: [Home], sections: [Section], named: [Int?], partner: Partner) -> Bool {
-  named.size == sections.size
+// Whether each step of `sections` has a home with its section's origin.
+spec fn are_homes_in(
+  homes: [Home],
+  sections: [Section],
+  origins: [Int?],
+  partner: Partner,
+) -> Bool {
+  origins.size == sections.size
     and homes.size == step_count(sections, partner)
     and every at in 0..sections.size {
       every i in 0..homes.size {
-        if is_step_of(sections, at, i, partner) { homes[i].named == named[at] }
+        if is_step_of(sections, at, i, partner) { homes[i].origin == origins[at] }
       }
     }
 }
@@ -158,21 +163,21 @@ spec fn Draft.has_homes(
   self,
   start: Int,
   end: Int,
-  named: [Int?],
+  origins: [Int?],
   homes: [Home],
   partner: Partner,
 ) -> Bool {
   steps = @passage(start, end, partner)
-  named.size == end - start
+  origins.size == end - start
     and homes.size == steps.size
     and (every i, step in steps {
-      any at in 0..named.size {
-        @section(start + at, partner).has(step) and homes[i].named == named[at]
+      any at in 0..origins.size {
+        @section(start + at, partner).has(step) and homes[i].origin == origins[at]
       }
     })
-    and every at in 0..named.size {
+    and every at in 0..origins.size {
       every step in @section(start + at, partner) {
-        any i in 0..steps.size { steps[i] == step and homes[i].named == named[at] }
+        any i in 0..steps.size { steps[i] == step and homes[i].origin == origins[at] }
       }
     }
 }
@@ -200,19 +205,19 @@ proof fn homes_by_section(
   draft: Draft,
   start: Int,
   end: Int,
-  named: [Int?],
+  origins: [Int?],
   homes: [Home],
   partner: Partner,
 ) {
   require 0 <= start <= end <= draft.sections.size
-  require are_homes_in(homes, draft.sections[start..end], named, partner)
-  claim draft.has_homes(start, end, named, homes, partner)
+  require are_homes_in(homes, draft.sections[start..end], origins, partner)
+  claim draft.has_homes(start, end, origins, homes, partner)
 
   spec steps = draft.passage(start, end, partner)
   offsets_grow(draft, start, end, partner)
   prove every i, step in steps {
-    any at in 0..named.size {
-      draft.section(start + at, partner).has(step) and homes[i].named == named[at]
+    any at in 0..origins.size {
+      draft.section(start + at, partner).has(step) and homes[i].origin == origins[at]
     }
   } by {
     step_in_section(
@@ -225,56 +230,58 @@ proof fn homes_by_section(
     )
   }
 
-  prove every at in 0..named.size {
+  prove every at in 0..origins.size {
     every k, step in draft.section(start + at, partner) {
-      any i in 0..steps.size { steps[i] == step and homes[i].named == named[at] }
+      any i in 0..steps.size { steps[i] == step and homes[i].origin == origins[at] }
     }
   } by {
     step_in_passage(draft, start, end, at, k, partner)
   }
 }
 
-// Whether each section from `start` on has its own number if one of `uses` names it, and else none.
-spec fn are_names_by(names: [Int?], start: Int, uses: [Use]) -> Bool {
-  every at, name in names {
-    match name {
-      some(named) => named == start + at and is_named(start + at, uses)
-      none => not is_named(start + at, uses)
+// Whether each section from `start` on has its own number if it's the origin of one of `uses`, and
+// else none.
+spec fn are_origins_in(origins: [Int?], start: Int, uses: [Use]) -> Bool {
+  every at, each in origins {
+    match each {
+      some(origin) => origin == start + at and is_origin(start + at, uses)
+      none => not is_origin(start + at, uses)
     }
   }
 }
 
-proof fn repeat_is_unnamed(
+proof fn repeat_is_outside_origins(
   draft: Draft,
   start: Int,
   end: Int,
   uses: [Use],
-  names: [Int?],
+  origins: [Int?],
   homes: [Home],
   partner: Partner,
 ) {
   require 0 <= start <= end <= draft.sections.size
-  require are_names_by(names, start, uses) and draft.has_homes(start, end, names, homes, partner)
+  require are_origins_in(origins, start, uses)
+    and draft.has_homes(start, end, origins, homes, partner)
   claim if track.has_repeat(draft.passage(start, end, partner), homes) {
     draft.repeats_a_step(start, end, uses, partner)
   }
 }
 
-// Whether these are the steps that `uses` put in at `start`, each in a home that's named as its use
-// is.
+// Whether these are the steps that `uses` put in at `start`, each in a home with its use's
+// origin.
 spec fn Draft.has_homes_of(self, start: Int, uses: [Use], homes: [Home], partner: Partner) -> Bool {
   steps = @passage(start, start + uses.size, partner)
   homes.size == steps.size
     and (every i, step in steps {
       any at, use in uses {
-        homes[i].named == use.from_section
+        homes[i].origin == use.origin
           and use.has_step(step, partner)
           and @section(start + at, partner).has(step)
       }
     })
     and every at, use in uses {
       (every step in @section(start + at, partner) {
-        any i in 0..steps.size { steps[i] == step and homes[i].named == use.from_section }
+        any i in 0..steps.size { steps[i] == step and homes[i].origin == use.origin }
       })
         and every own in use.phrase.parts.of(partner) {
           @section(start + at, partner).any(step => step.source == own.id)
@@ -286,13 +293,13 @@ proof fn homes_by_use(
   draft: Draft,
   start: Int,
   uses: [Use],
-  names: [Int?],
+  origins: [Int?],
   homes: [Home],
   partner: Partner,
 ) {
-  require names.size == uses.size and every at, use in uses { names[at] == use.from_section }
+  require origins.size == uses.size and every at, use in uses { origins[at] == use.origin }
   require every at, use in uses { draft.has_use(start + at, use) }
-  require draft.has_homes(start, start + uses.size, names, homes, partner)
+  require draft.has_homes(start, start + uses.size, origins, homes, partner)
   claim draft.has_homes_of(start, uses, homes, partner)
 }
 
@@ -303,13 +310,13 @@ spec fn is_splice(
   start: Int,
   end: Int,
   uses: [Use],
-  names: [Int?],
+  origins: [Int?],
   homes: Homes,
   partner: Partner,
 ) -> Bool {
-  names_sections_once(uses, start, end)
-    and are_names_by(names, start, uses)
-    and before.has_homes(start, end, names, homes.before, partner)
+  has_valid_origins(uses, start, end)
+    and are_origins_in(origins, start, uses)
+    and before.has_homes(start, end, origins, homes.before, partner)
     and after.has_homes_of(start, uses, homes.after, partner)
     and after.tracks.of(partner).passes_on(
       before.tracks.of(partner),
@@ -319,70 +326,71 @@ spec fn is_splice(
     )
 }
 
-proof fn named_use_inherits(
+proof fn use_inherits_its_origin(
   before: Draft,
   after: Draft,
   start: Int,
   end: Int,
   uses: [Use],
-  names: [Int?],
+  origins: [Int?],
   homes: Homes,
   partner: Partner,
   at: Int,
 ) {
-  require is_splice(before, after, start, end, uses, names, homes, partner) and 0 <= at < uses.size
-  claim if uses[at].from_section is some(named) {
-    after.inherits(start + at, before, named, uses[at], partner)
+  require is_splice(before, after, start, end, uses, origins, homes, partner)
+    and 0 <= at < uses.size
+  claim if uses[at].origin is some(origin) {
+    after.inherits(start + at, before, origin, uses[at], partner)
   }
 
-  if uses[at].from_section is some(named) {
-    prove names[named - start] == named
+  if uses[at].origin is some(origin) {
+    prove origins[origin - start] == origin
     prove every other in 0..uses.size {
-      if uses[other].from_section == named { other == at }
+      if uses[other].origin == origin { other == at }
     }
   }
 }
 
-proof fn unnamed_section_is_shared_out(
+proof fn other_section_is_shared_out(
   before: Draft,
   after: Draft,
   start: Int,
   end: Int,
   uses: [Use],
-  names: [Int?],
+  origins: [Int?],
   homes: Homes,
   partner: Partner,
   section: Int,
 ) {
-  require is_splice(before, after, start, end, uses, names, homes, partner)
+  require is_splice(before, after, start, end, uses, origins, homes, partner)
     and start <= section < end
-  require not is_named(section, uses)
+  require not is_origin(section, uses)
   claim after.shares_out(start, before, section, uses, partner)
 
-  prove names[section - start] is none
+  prove origins[section - start] is none
 }
 
 // Takes what a track says about its steps' homes, and says it about the sections that have them.
-proof fn ids_follow_names(
+proof fn ids_follow_origins(
   before: Draft,
   after: Draft,
   start: Int,
   end: Int,
   uses: [Use],
-  old_names: [Int?],
-  new_names: [Int?],
+  old_origins: [Int?],
+  new_origins: [Int?],
   homes: Homes,
   partner: Partner,
 ) {
   spec next = start + uses.size
 
   require 0 <= start and next <= after.sections.size
-  require names_sections_once(uses, start, end) and are_names_by(old_names, start, uses)
-  require new_names.size == uses.size
-  require every at, use in uses { new_names[at] == use.from_section }
+  require has_valid_origins(uses, start, end) and are_origins_in(old_origins, start, uses)
+  require new_origins.size == uses.size
+  require every at, use in uses { new_origins[at] == use.origin }
   require every at, use in uses { after.has_use(start + at, use) }
-  require before.has_homes(start, end, old_names, homes.before, partner)
-  require are_homes_in(homes.after, after.sections[start..next], new_names, partner)
+  require before.has_homes(start, end, old_origins, homes.before, partner)
+  require are_homes_in(homes.after, after.sections[start..next], new_origins, partner)
   require after.tracks.of(partner).passes_on(
     before.tracks.of(partner),
     before.passage(start, end, partner),
@@ -391,20 +399,20 @@ proof fn ids_follow_names(
   )
 
   claim every at, use in uses {
-    if use.from_section is some(named) { after.inherits(start + at, before, named, use, partner) }
+    if use.origin is some(origin) { after.inherits(start + at, before, origin, use, partner) }
   } by {
-    homes_by_section(after, start, next, new_names, homes.after, partner)
-    homes_by_use(after, start, uses, new_names, homes.after, partner)
-    named_use_inherits(before, after, start, end, uses, old_names, homes, partner, at)
+    homes_by_section(after, start, next, new_origins, homes.after, partner)
+    homes_by_use(after, start, uses, new_origins, homes.after, partner)
+    use_inherits_its_origin(before, after, start, end, uses, old_origins, homes, partner, at)
   }
 
   claim every section in start..end {
-    if not is_named(section, uses) { after.shares_out(start, before, section, uses, partner) }
+    if not is_origin(section, uses) { after.shares_out(start, before, section, uses, partner) }
   } by {
-    homes_by_section(after, start, next, new_names, homes.after, partner)
-    homes_by_use(after, start, uses, new_names, homes.after, partner)
-    unnamed_section_is_shared_out(
-      before, after, start, end, uses, old_names, homes, partner, section,
+    homes_by_section(after, start, next, new_origins, homes.after, partner)
+    homes_by_use(after, start, uses, new_origins, homes.after, partner)
+    other_section_is_shared_out(
+      before, after, start, end, uses, old_origins, homes, partner, section,
     )
   }
 }
