@@ -1,6 +1,7 @@
 // A program as its coach is working on it. Its steps needn't connect yet.
 import json { Json }
 import ./accents { Accents }
+import ./moves { Stances }
 import ./pair { Pair, Partner, each_partner }
 import ./pairing { Home }
 import ./phrase { Phrase, PhraseStep, PhraseStepId }
@@ -65,6 +66,22 @@ pub fn Draft.start_of(self, section: Size, partner: Partner) -> Size {
     :lead => @sections[..section].sum(each => each.sizes.lead)
     :follow => @sections[..section].sum(each => each.sizes.follow)
   }
+}
+
+pub fn Draft.steps_in(self, section: Size, partner: Partner) -> [Step] {
+  claim result == @section(section, partner)
+
+  @tracks.of(partner).steps[@start_of(section, partner)..@start_of(section + 1, partner)]
+}
+
+// How the partners end the section before this one.
+pub fn Draft.stances_before(self, section: Size) -> Stances {
+  each_partner(who => @tracks.of(who).steps[@start_of(section, who) - 1].move.end)
+}
+
+// How the partners start this section.
+pub fn Draft.stances_at(self, section: Size) -> Stances {
+  each_partner(who => @tracks.of(who).steps[@start_of(section, who)].move.start)
 }
 
 // A phrase as it is in the library, and which way round to skate it. Its `origin` is the section

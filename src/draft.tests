@@ -53,7 +53,7 @@ fn destinations(passage: [Pick], added: [Pick]) -> List<Int?> {
 }
 
 fn section_ids(draft: Draft, at: Size) -> List<List<Int>> {
-  Partner.all.map(who => copy ids(draft, who)[draft.start_of(at, who)..draft.start_of(at + 1, who)])
+  Partner.all.map(who => draft.steps_in(at, who).map(step => step.id))
 }
 
 test "a phrase keeps its own feedback, however a passage is reordered and added to" (
@@ -122,10 +122,6 @@ fn use_of(pick: Pick, is_edited: Bool) -> Use {
   Use { ..use, phrase_id: use.phrase_id + 10, phrase }
 }
 
-fn steps_in(draft: Draft, at: Size, who: Partner) -> [Step] {
-  draft.tracks.of(who).steps[draft.start_of(at, who)..draft.start_of(at + 1, who)]
-}
-
 // The passage has a section for each `was`. The splice has a phrase for each `now`, in another
 // order, with that section as its origin if `has_origin`.
 data Fate { was: (Pick, Bool)?, now: (Pick, Bool)?, has_origin: Bool }
@@ -164,7 +160,7 @@ test "a named section's steps go to its phrase or are removed, and that phrase's
   for at, use in case.added {
     origin = use.origin else continue
     for who in Partner.all {
-      (then, now) = (steps_in(case.before, origin, who), steps_in(after, 1 + at, who))
+      (then, now) = (case.before.steps_in(origin, who), after.steps_in(1 + at, who))
       for step in now {
         match then.first_where(was => was.source == step.source) {
           some(was) => expect step.id == was.id
@@ -185,11 +181,11 @@ fn Case.other_pairs(self, who: Partner) -> List<Int?>? {
   after = @after() catch _ { return none }
   var then = List<Step>(), now = List<Step>()
   for at in 1..=@passage.size {
-    if not @added.any(use => use.origin == at) { then.extend(steps_in(@before, at, who)) }
+    if not @added.any(use => use.origin == at) { then.extend(@before.steps_in(at, who)) }
   }
 
   for at, use in @added {
-    if use.origin is none { now.extend(steps_in(after, 1 + at, who)) }
+    if use.origin is none { now.extend(after.steps_in(1 + at, who)) }
   }
 
   now.map(step => then.find_where(was => was.id == step.id))

@@ -9,7 +9,7 @@ import ./drafts { Program, Status }
 import ./feedback
 import ./holds
 import ./library
-import ./moves { Beats, Stance }
+import ./moves { Beats, Stances }
 import ./pair { Pair, each_partner }
 import ./relearn { Changes }
 import ./seams { Aspect }
@@ -43,21 +43,18 @@ pub data SectionView is Json {
 }
 
 fn section_view(draft: Draft, at: Size, steps: Pair<List<Timed>>) -> SectionView {
-  own = each_partner(
-    who => copy steps.of(who)[draft.start_of(at, who)..draft.start_of(at + 1, who)]
-  )
   SectionView {
     phrase_id: draft.sections[at].phrase_id,
     is_mirrored: draft.sections[at].is_mirrored,
-    starts_on: own.map(part => part[0].beat),
-    step_ids: own.map(part => part.map(step => step.id)),
+    starts_on: each_partner(who => steps.of(who)[draft.start_of(at, who)].beat),
+    step_ids: each_partner(who => draft.steps_in(at, who).map(step => step.id)),
   }
 }
 
 pub data Break is Json {
   at: Int,
-  ends: Pair<Stance>,
-  starts: Pair<Stance>,
+  ends: Stances,
+  starts: Stances,
   disagree: Pair<List<Aspect>>,
   links: List<Offer>,
 }

@@ -7,7 +7,7 @@ import ./draft { Draft, Use, max_sections, max_steps }
 import ./moves { Beats }
 import ./pair { Pair, Partner, each_partner }
 import ./phrase { PhraseStepId }
-import ./runs { Gap, Middle, Repeat, Run, Span, Stances }
+import ./runs { Gap, Middle, Repeat, Run, Span }
 import ./seams { Link }
 import ./timing
 import ./track { Step }
@@ -112,23 +112,11 @@ fn resume_beat(draft: Draft, wanted: Wanted, who: Partner) -> Beats {
 
 // ## Describing the gap
 
-// How the partners end the section before this one, unless it's the first.
-fn stances_before(draft: Draft, section: Size) -> Stances? {
-  if section == 0 { return none }
-  each_partner(who => draft.tracks.of(who).steps[draft.start_of(section, who) - 1].move.end)
-}
-
-// How the partners start this section, unless it's after the last.
-fn stances_at(draft: Draft, section: Size) -> Stances? {
-  if section == draft.sections.size { return none }
-  each_partner(who => draft.tracks.of(who).steps[draft.start_of(section, who)].move.start)
-}
-
 fn middle_of(unlinked: Draft, wanted: Wanted) -> Middle? {
   if wanted.uses.is_empty() { return none }
   Middle {
-    start: stances_at(unlinked, wanted.start) else panic("a phrase starts here"),
-    end: stances_before(unlinked, wanted.start + wanted.uses.size) else panic("a phrase ends here"),
+    start: unlinked.stances_at(wanted.start),
+    end: unlinked.stances_before(wanted.start + wanted.uses.size),
     beats_before: wanted.start_on.map(beat => {
       each_partner(who => beat - beat_of(unlinked, wanted.start, who))
     }),
@@ -139,9 +127,9 @@ fn middle_of(unlinked: Draft, wanted: Wanted) -> Middle? {
 fn gap_in(draft: Draft, unlinked: Draft, wanted: Wanted) -> Gap {
   next = wanted.start + wanted.uses.size
   Gap {
-    start: stances_before(unlinked, wanted.start),
+    start: if wanted.start > 0 { unlinked.stances_before(wanted.start) } else { none },
     middle: middle_of(unlinked, wanted),
-    end: stances_at(unlinked, next),
+    end: if next < unlinked.sections.size { unlinked.stances_at(next) } else { none },
     beats: each_partner(who => resume_beat(draft, wanted, who) - beat_of(unlinked, next, who)),
     spare_sections: max_sections - unlinked.sections.size,
     spare_steps: unlinked.tracks.map(track => max_steps - track.steps.size),
@@ -154,9 +142,7 @@ fn removed_repeats(draft: Draft, wanted: Wanted, who: Partner) -> Map<PhraseStep
   var counts = Map<PhraseStepId, Int>()
   for at in wanted.start..wanted.end {
     if wanted.uses.any(use => use.origin == at) { continue }
-    for step in draft.tracks.of(who).steps[draft.start_of(at, who)..draft.start_of(at + 1, who)] {
-      counts.increment(step.source)
-    }
+    for step in draft.steps_in(at, who) { counts.increment(step.source) }
   }
 
   for use in wanted.uses {
@@ -267,7 +253,7 @@ pub fn find(draft: Draft, wanted: Wanted, links: [Link]) -> Fitting {
 
   // No link goes between the inserted phrases, so a break there can't be mended.
   for at in wanted.start + 1..wanted.start + wanted.uses.size {
-    if stances_before(unlinked, at) != stances_at(unlinked, at) { return fitting }
+    if unlinked.stances_before(at) != unlinked.stances_at(at) { return fitting }
   }
 
   removed = each_partner(who => removed_repeats(draft, wanted, who))

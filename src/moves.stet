@@ -1,6 +1,7 @@
 // What one partner skates in one step, and its mirror image.
 import json { Json }
 import ./names { StepName }
+import ./pair { Pair }
 import ./sides
 
 pub type Foot = left | right | both
@@ -22,6 +23,7 @@ pub type Hold =
 
 // How a skater is placed as a step starts or ends.
 pub data Stance is Json { foot: Foot, direction: Direction, hold: Hold }
+pub type Stances = Pair<Stance>
 
 // Exact, so that half and quarter beats add up.
 pub type Beats = Decimal(2)

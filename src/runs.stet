@@ -2,15 +2,13 @@
 //
 // Only one start and one length will do for a run's last link, so that's looked up. A search for
 // three links then takes as long as trying each pair.
-import ./moves { Beats, Stance }
+import ./moves { Beats, Stances }
 import ./pair { Pair, Partner }
 import ./phrase { PhraseStepId }
 
 part proofs/runs
 
 pub const max_links = 3
-
-pub type Stances = Pair<Stance>
 
 // A step that's removed `count` times over. Links may put back all of those or none, since a splice
 // is refused if only some would stay.

@@ -1,13 +1,13 @@
 // Where one phrase meets the next, and the linking moves that would join them if they disagree.
 import json { Json }
 import ./draft { Draft }
-import ./moves { Beats, Stance }
-import ./pair { Pair, Partner, each_partner }
+import ./moves { Beats, Stance, Stances }
+import ./pair { Pair, Partner }
 import ./phrase { Part, Phrase }
 
 // How the partners end one section, and how they start the one at `at`. That's also the position
 // at which to splice in a linking move.
-pub data Seam { at: Int, ends: Pair<Stance>, starts: Pair<Stance> }
+pub data Seam { at: Int, ends: Stances, starts: Stances }
 
 // Whether that partner ends the previous section as `end`, and starts the one at `at` as `start`.
 spec fn meets(draft: Draft, at: Int, who: Partner, end: Stance, start: Stance) -> Bool {
@@ -37,8 +37,7 @@ pub fn broken_seams(draft: Draft) -> List<Seam> {
 
   var broken = List<Seam>()
   for at in 1..draft.sections.size {
-    ends = each_partner(who => draft.tracks.of(who).steps[draft.start_of(at, who) - 1].move.end)
-    starts = each_partner(who => draft.tracks.of(who).steps[draft.start_of(at, who)].move.start)
+    (ends, starts) = (draft.stances_before(at), draft.stances_at(at))
     if ends != starts { broken.push(Seam { at, ends, starts }) }
   }
 
