@@ -71,9 +71,9 @@ fn breaks(edit tx: Tx, coach: Coach, draft: Draft, totals: Pair<Beats>) -> List<
     starts: seam.starts,
     disagree: each_partner(who => seams.disagreements(seam.ends.of(who), seam.starts.of(who))),
     links: seams.offers(seam, totals, links).map(link => Offer {
-      phrase_id: Id(link.phrase_id),
+      phrase_id: Id(link.use.phrase_id),
       name: link.name,
-      is_mirrored: link.is_mirrored,
+      is_mirrored: link.use.is_mirrored,
       beats: link.beats,
     }),
   })

@@ -154,7 +154,7 @@ fn removed_repeats(draft: Draft, wanted: Wanted, who: Partner) -> Map<PhraseStep
 }
 
 fn span_of(link: Link, removed: Pair<Map<PhraseStepId, Int>>) -> Span {
-  parts = link.phrase.parts
+  parts = link.use.phrase.parts
   var repeats = Set<Repeat>()
   for partner in Partner.all {
     for step in parts.of(partner) {
@@ -164,8 +164,8 @@ fn span_of(link: Link, removed: Pair<Map<PhraseStepId, Int>>) -> Span {
   }
 
   Span {
-    start: parts.map(part => part[0].move.start),
-    end: parts.map(part => part[part.size - 1].move.end),
+    start: link.start,
+    end: link.end,
     beats: link.beats,
     steps: parts.map(part => part.size),
     repeats,
@@ -175,12 +175,7 @@ fn span_of(link: Link, removed: Pair<Map<PhraseStepId, Int>>) -> Span {
 // ## Trying each run
 
 fn with_links(uses: [Use], run: Run, links: [Link]) -> List<Use> {
-  added = run.links.map(at => Use {
-    phrase_id: links[at].phrase_id,
-    is_mirrored: links[at].is_mirrored,
-    phrase: links[at].phrase.mirrored_if(links[at].is_mirrored),  // A use has it as it's written.
-  })
-
+  added = run.links.map(at => links[at].use)
   added[..run.before] + uses + added[run.before..]
 }
 

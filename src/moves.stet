@@ -64,7 +64,7 @@ spec fn swaps<T: Exact + Equal>(image: T, original: T, one_side: T, other_side: 
 }
 
 // Left and right are swapped in the foot, the direction and the hold. What has no side is kept.
-spec fn is_reflection(image: Stance, stance: Stance) -> Bool {
+pub spec fn is_reflection(image: Stance, stance: Stance) -> Bool {
   swaps(image.foot, stance.foot, :left, :right)
     and swaps(image.direction, stance.direction, :leftward, :rightward)
     and swaps(image.hold, stance.hold, :foxtrot, :reverse_foxtrot)
@@ -80,6 +80,10 @@ pub fn Stance.mirrored(self) -> Stance {
     direction: mirrored_direction(@direction),
     hold: mirrored_hold(@hold),
   }
+}
+
+pub fn Stance.mirrored_if(self, is_mirrored: Bool) -> Stance {
+  if is_mirrored { @mirrored() } else { self }
 }
 
 pub fn Move.mirrored(self) -> Move {

@@ -56,6 +56,13 @@ pub fn Phrase.mirrored_if(self, is_mirrored: Bool) -> Phrase {
   if is_mirrored { @mirrored() } else { self }
 }
 
+pub fn Phrase.is_own_mirror_image(self) -> Bool {
+  claim result == (@mirrored() == self)
+
+  @parts.lead.all(step => step.move.mirrored() == step.move)
+    and @parts.follow.all(step => step.move.mirrored() == step.move)
+}
+
 pub proof fn mirroring_twice_gives_the_original(phrase: Phrase) {
   claim phrase.mirrored().mirrored() == phrase
 }

@@ -1,9 +1,9 @@
 // Where one phrase meets the next, and the linking moves that would join them if they disagree.
 import json { Json }
-import ./draft { Draft }
+import ./draft { Draft, Use }
 import ./moves { Beats, Stance, Stances }
 import ./pair { Pair, Partner }
-import ./phrase { Part, Phrase }
+import ./phrase { Phrase }
 
 // How the partners end one section, and how they start the one at `at`. That's also the position
 // at which to splice in a linking move.
@@ -62,45 +62,71 @@ pub fn disagreements(end: Stance, start: Stance) -> List<Aspect> {
 
 // ## Linking moves
 
-// A linking move, one way round. `phrase` has already been mirrored if `is_mirrored` is true.
-pub data Link { phrase_id: Int, name: Text, is_mirrored: Bool, phrase: Phrase, beats: Pair<Beats> }
+// Whether that partner starts and ends this use of a phrase in these stances.
+spec fn runs_between(use: Use, who: Partner, start: Stance, end: Stance) -> Bool {
+  part = use.phrase.parts.of(who)
+  (first, last) = (part[0].move, part[part.size - 1].move)
+  if use.is_mirrored {
+    moves.is_reflection(start, first.start) and moves.is_reflection(end, last.end)
+  } else {
+    first.start == start and last.end == end
+  }
+}
+
+// A linking move, one way round. `start` and `end` are as it's skated, so they're mirrored if it
+// is.
+pub type Link {
+  pub readonly use: Use,
+  pub readonly name: Text,
+  pub readonly start: Stances,
+  pub readonly end: Stances,
+  pub readonly beats: Pair<Beats>,
+}
+  claim runs_between(@use, :lead, @start.lead, @end.lead)
+  claim runs_between(@use, :follow, @start.follow, @end.follow)
+
+fn Link.new(take use: Use, name: Str) -> Link {
+  parts = use.phrase.parts
+  Link {
+    start: parts.map(part => part[0].move.start.mirrored_if(use.is_mirrored)),
+    end: parts.map(part => part[part.size - 1].move.end.mirrored_if(use.is_mirrored)),
+    beats: parts.map(part => part.sum(step => step.move.beats)),
+    name,
+    use,
+  }
+}
 
 // Returns a library's linking move as it's written, and its mirror image if that's different.
-pub fn both_ways(phrase_id: Int, name: Str, written: Phrase) -> List<Link> {
+pub fn both_ways(phrase_id: Int, name: Str, phrase: Phrase) -> List<Link> {
   claim every link in result {
-    link.phrase_id == phrase_id and link.phrase == written.mirrored_if(link.is_mirrored)
+    link.use.phrase_id == phrase_id and link.use.phrase == phrase
   }
 
   // Each way round is there once.
-  claim result.size == if written.mirrored() == written { 1 } else { 2 }
-  claim every at, link in result { link.is_mirrored == (at == 1) }
+  claim result.size == if phrase.mirrored() == phrase { 1 } else { 2 }
+  claim every at, link in result { link.use.is_mirrored == (at == 1) }
 
   claim every link in result {
-    link.beats.lead == written.parts.lead.sum(step => step.move.beats)
-      and link.beats.follow == written.parts.follow.sum(step => step.move.beats)
+    link.beats.lead == phrase.parts.lead.sum(step => step.move.beats)
+      and link.beats.follow == phrase.parts.follow.sum(step => step.move.beats)
   }
 
-  beats = written.parts.map(part => part.sum(step => step.move.beats))
-  plain = Link { phrase_id, name, is_mirrored: false, phrase: written, beats }
-  mirrored = Link { phrase_id, name, is_mirrored: true, phrase: written.mirrored(), beats }
-  if mirrored.phrase == written { [plain] } else { [plain, mirrored] }
-}
-
-fn part_fits(part: Part, end: Stance, start: Stance) -> Bool {
-  part[0].move.start == end and part[part.size - 1].move.end == start
-}
-
-fn Link.fits(self, seam: Seam) -> Bool {
-  part_fits(@phrase.parts.lead, seam.ends.lead, seam.starts.lead)
-    and part_fits(@phrase.parts.follow, seam.ends.follow, seam.starts.follow)
+  plain = Link(Use { phrase_id, is_mirrored: false, phrase }, name)
+  if phrase.is_own_mirror_image() { return [plain] }
+  [plain, Link(Use { phrase_id, is_mirrored: true, phrase }, name)]
 }
 
 spec fn joins(link: Link, seam: Seam) -> Bool {
-  Pair { lead, follow } = link.phrase.parts
-  seam.ends.lead == lead[0].move.start
-    and lead[lead.size - 1].move.end == seam.starts.lead
-    and seam.ends.follow == follow[0].move.start
-    and follow[follow.size - 1].move.end == seam.starts.follow
+  opaque
+
+  runs_between(link.use, :lead, seam.ends.lead, seam.starts.lead)
+    and runs_between(link.use, :follow, seam.ends.follow, seam.starts.follow)
+}
+
+fn Link.fits(self, seam: Seam) -> Bool {
+  claim result == joins(self, seam)
+
+  @start == seam.ends and @end == seam.starts
 }
 
 // How far apart the partners' total beats would be with this link.

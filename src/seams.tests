@@ -21,7 +21,7 @@ fn offered(totals: Pair<Beats>, library: [(Text, Text)]) -> List<Int> {
   }
 
   offers(seam, totals, links)
-    .map(link => if link.is_mirrored { -link.phrase_id } else { link.phrase_id })
+    .map(link => if link.use.is_mirrored { -link.use.phrase_id } else { link.use.phrase_id })
 }
 
 test "a link has to fit both partners at both ends, as written or mirrored" {
