@@ -40,42 +40,44 @@ pub fn find_to_change(edit tx: Tx, coach: Coach, id: Int, seen: Int) -> Program 
   program
 }
 
-// Returns the program as `save` would leave it, but still at its saved revision. If nothing has
-// changed, it stays approved.
-pub fn revised(program: Program, take draft: Draft) -> Program {
-  spec tracks = (old draft).tracks
-  spec is_same = (old draft) == program.draft.value
-  claim if is_same { succeeds and result == program } else { fails == (old draft).is_too_long() }
+fn check_length(program_id: Int, draft: Draft) {
+  claim fails == draft.is_too_long()
 
-  // Any change ends an approval.
-  claim if succeeds and not is_same {
-    result.draft.value == old draft
-      and result.has_revision_of(program)
-      and result.latest_version == program.latest_version
-      and result.status
-        == if approved.can_be_skated(tracks.lead.steps, tracks.follow.steps)
-            and approved.ends_with_music(tracks, (old draft).music_beats) {
-              :ready
-            } else {
-              :unfinished
-            }
-  }
-
-  if draft == program.draft.value { return program }
   if draft.is_too_long() {
     fail error.conflict(
-      "Program {program.id} would have over {max_sections} sections, or {max_steps} steps for a partner.",
+      "Program {program_id} would have over {max_sections} sections, or {max_steps} steps for a partner.",
       code: "too_long",
     )
   }
+}
 
-  status: Status = if approved.fault(draft.tracks, draft.music_beats) is none {
-    :ready
-  } else {
-    :unfinished
+// The status of a draft that hasn't been approved.
+fn status_of(draft: Draft) -> Status {
+  spec can_be_approved = approved.can_be_skated(draft.tracks.lead.steps, draft.tracks.follow.steps)
+    and approved.ends_with_music(draft.tracks, draft.music_beats)
+  claim result == if can_be_approved { :ready } else { :unfinished }
+
+  if approved.fault(draft.tracks, draft.music_beats) is none { :ready } else { :unfinished }
+}
+
+// Returns the program as `save` would leave it, but still at its saved revision. Returns none if
+// the draft hasn't changed, so that it stays approved.
+pub fn revised(program: Program, take draft: Draft) -> Program? {
+  spec is_same = (old draft) == program.draft.value
+  claim fails == (not is_same and (old draft).is_too_long())
+  claim if succeeds { (result is none) == is_same }
+
+  // Any change ends an approval.
+  claim if succeeds and result is some(changed) {
+    changed.draft.value == old draft
+      and changed.has_revision_of(program)
+      and changed.latest_version == program.latest_version
+      and changed.status == status_of(old draft)
   }
 
-  Program { ..program, status, draft: json.AsText(draft) }
+  if draft == program.draft.value { return none }
+  check_length(program.id, draft)
+  Program { ..program, status: status_of(draft), draft: json.AsText(draft) }
 }
 
 data PhraseUse is Row { program_id: Int, phrase_id: Int }
@@ -90,8 +92,8 @@ pub fn save(edit tx: Tx, coach: Coach, before: Program, take draft: Draft) -> Pr
       and result.revision == before.revision + if (old draft) == before.draft.value { 0 } else { 1 }
   }
 
-  if draft == before.draft.value { return before }
-  after = Program { ..revised(before, draft), revision: before.revision + 1 }
+  changed = revised(before, draft) else return before
+  after = Program { ..changed, revision: before.revision + 1 }
   tx.save(access.programs(coach), before, after)
 
   used = Set.of(after.draft.value.sections.map(section => section.phrase_id))

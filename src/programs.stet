@@ -111,7 +111,7 @@ fn preview_splice(coach: Coach, edit tx: Tx, id: Int, wanted: Splice) -> DraftVi
   program = drafts.find_to_change(edit tx, coach, id, wanted.revision)
   uses = uses_in(edit tx, coach, program.draft.value, wanted)
   draft = spliced(program.draft.value, wanted, uses)
-  draft_view.of(edit tx, coach, drafts.revised(program, draft))
+  draft_view.of(edit tx, coach, drafts.revised(program, draft) else program)
 }
 
 // ## Links that fit
