@@ -13,13 +13,16 @@ import ./access { Role }
 import ./accounts
 import ./database
 import ./draft_view
+import ./drafts
 import ./feedback
+import ./fitting
 import ./learning
 import ./library
+import ./music
 import ./programs
 import ./roster
+import ./splices
 import ./versions
-import ./drafts
 
 // Only these functions write to the database. So a new route that changes a draft has to go through
 // `drafts.save`, and prove what that requires. One that checks a row before it writes needs a lock,
@@ -59,6 +62,9 @@ fn add_routes(edit router: http.Router<Text>) {
   router.with(http.Options { cpu: 1s }, group => {
     library.add_routes(edit group)
     programs.add_routes(edit group)
+    splices.add_routes(edit group)
+    fitting.add_routes(edit group)
+    music.add_routes(edit group)
     roster.add_routes(edit group)
     versions.add_routes(edit group)
     feedback.add_routes(edit group)
