@@ -40,7 +40,7 @@ pub fn find_to_change(edit tx: Tx, coach: Coach, id: Int, seen: Int) -> Program 
   program
 }
 
-fn check_length(program_id: Int, draft: Draft) {
+pub fn check_length(program_id: Int, draft: Draft) {
   claim fails == draft.is_too_long()
 
   if draft.is_too_long() {

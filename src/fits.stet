@@ -77,11 +77,11 @@ spec fn keeps_later_beats(after: Draft, draft: Draft, end: Int, who: Partner) ->
   }
 }
 
-// `outcome` is the draft once the fit has been spliced in, or none if that's refused.
-spec fn is_sound(outcome: Draft?, draft: Draft, wanted: Wanted, fit: Fit) -> Bool {
+// `after` is the draft once the fit has been spliced in.
+spec fn is_sound(after: Draft, draft: Draft, wanted: Wanted, fit: Fit) -> Bool {
   opaque
 
-  outcome is some(after) and not after.is_too_long() and every who: Partner {
+  not after.is_too_long() and every who: Partner {
     connects(after, wanted, fit, who)
       and lands(after, draft, wanted, fit, who)
       and if wanted.resume_on is none { keeps_later_beats(after, draft, wanted.end, who) }
@@ -199,21 +199,18 @@ fn is_as_wanted(after: Draft, draft: Draft, wanted: Wanted, fit: Fit, who: Partn
     and beat_of(after, next, who) == resume_beat(draft, wanted, who)
 }
 
-// Returns the draft with `uses` in place of the passage, or none if that would be refused.
-fn spliced(draft: Draft, wanted: Wanted, uses: [Use]) -> Draft? {
-  after = draft.spliced(wanted.start, wanted.end, uses) catch _ { return none }
-  if after.is_too_long() { none } else { after }
-}
-
+// Returns none if the splice would be refused.
 fn try_splice(draft: Draft, wanted: Wanted, uses: [Use], links_before: Size) -> Fit? {
   require wanted.start <= wanted.end <= draft.sections.size
   claim if result is some(fit) {
     fit.uses == uses
       and fit.links_before == links_before
-      and is_sound(spliced(draft, wanted, fit.uses), draft, wanted, fit)
+      and draft.spliced(wanted.start, wanted.end, fit.uses) returns after
+      and is_sound(after, draft, wanted, fit)
   }
 
-  after = try spliced(draft, wanted, uses)
+  after = draft.spliced(wanted.start, wanted.end, uses) catch _ { return none }
+  if after.is_too_long() { return none }
   checked = accents.check_all(after.accents, timing.both_timed(after.tracks))
   lost_accents = checked.count(each => each.state is not :on_its_step)
   fit = Fit { uses: copy uses, links_before, lost_accents }
@@ -229,20 +226,18 @@ fn try_splice(draft: Draft, wanted: Wanted, uses: [Use], links_before: Size) -> 
 }
 
 // Returns the first fits. `links` are in order of id, with each as written before its mirror image.
-// The splice has to be one that's accepted as it is.
-pub fn find(draft: Draft, wanted: Wanted, links: [Link]) -> Fitting {
+// `unlinked` is the draft after the splice, with no links added.
+pub fn find(draft: Draft, unlinked: Draft, wanted: Wanted, links: [Link]) -> Fitting {
   require wanted.start <= wanted.end <= draft.sections.size
   claim if succeeds { result.fits.size <= 5 }
   claim if succeeds {
     every fit in result.fits {
       adds_links(fit, wanted)
-        and if spliced(draft, wanted, fit.uses) returns after {
-          is_sound(after, draft, wanted, fit)
-        }
+        and draft.spliced(wanted.start, wanted.end, fit.uses) returns after
+        and is_sound(after, draft, wanted, fit)
     }
   }
 
-  unlinked = spliced(draft, wanted, wanted.uses) else panic("the splice has been previewed")
   gap = gap_in(draft, unlinked, wanted)
   var fitting = Fitting { beats_to_fill: gap.beats, fits: [] }
 
@@ -257,9 +252,8 @@ pub fn find(draft: Draft, wanted: Wanted, links: [Link]) -> Fitting {
     invariant fitting.fits.size < max_fits
     invariant every fit in fitting.fits {
       adds_links(fit, wanted)
-        and if spliced(draft, wanted, fit.uses) returns after {
-          is_sound(after, draft, wanted, fit)
-        }
+        and draft.spliced(wanted.start, wanted.end, fit.uses) returns after
+        and is_sound(after, draft, wanted, fit)
     }
 
     uses = with_links(wanted.uses, run, links)

@@ -21,7 +21,7 @@ fn Question.ask(self) -> Fitting {
     if entry.is_link { links.append(seams.both_ways(id, "link", entry.phrase)) }
   }
 
-  find(@draft, @wanted, links)
+  find(@draft, @draft.spliced(@wanted.start, @wanted.end, @wanted.uses), @wanted, links)
 }
 
 // ## The model

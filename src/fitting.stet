@@ -7,12 +7,11 @@ import server/http
 import server/verbs { Verbs }
 import ./access { Coach }
 import ./accents { Beat }
-import ./drafts
 import ./fits { Fit, SearchTooLarge }
 import ./library
 import ./moves { Beats }
 import ./pair { Pair }
-import ./splices { Inserted, Splice, spliced, uses_in }
+import ./splices { Inserted, Prepared, Splice }
 
 pub fn add_routes(edit router: http.Router<Text>) {
   // The search runs beside the other requests, so it can have longer.
@@ -44,20 +43,18 @@ fn list_fits(coach: Coach, request: http.Request, id: Int, sent: TimedSplice) ->
   (asked, start_on, resume_on) = (sent.splice.value, sent.start_on, sent.resume_on)
 
   // The database's connection is given back before the search begins.
-  (draft, uses, links) = db.snapshot(tx => {
-    program = drafts.find_to_change(edit tx, coach, id, asked.revision)
-    found = uses_in(edit tx, coach, program.draft.value, asked)
-    _ = drafts.revised(program, spliced(program.draft.value, asked, found))  // as in a preview
-    (program.draft.value, found, library.links(edit tx, coach))
+  (prepared, links) = db.snapshot(tx => {
+    (splices.prepare(edit tx, coach, id, asked), library.links(edit tx, coach))
   })
 
+  Prepared { program, uses, draft: unlinked } = take prepared
   if start_on is not none and uses.is_empty() {
     fail error.bad_request("`start_on` needs a phrase to insert.", code: "nothing_to_start")
   }
 
   wanted = fits.Wanted { start: asked.at, end: asked.at + asked.remove, uses, start_on, resume_on }
   request.compute(() => {
-    fitting = fits.find(draft, wanted, links) catch SearchTooLarge {} {
+    found = fits.find(program.draft.value, unlinked, wanted, links) catch SearchTooLarge {} {
       fail error.conflict(
         "Too many runs of links would leave it unclear which repeats stay. Change a shorter passage.",
         code: "search_too_large",
@@ -65,8 +62,8 @@ fn list_fits(coach: Coach, request: http.Request, id: Int, sent: TimedSplice) ->
     }
 
     FitsView {
-      beats_to_fill: fitting.beats_to_fill,
-      fits: fitting.fits.map(fit => fit_view(fit, asked)),
+      beats_to_fill: found.beats_to_fill,
+      fits: found.fits.map(fit => fit_view(fit, asked)),
     }
   })
 }
