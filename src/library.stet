@@ -10,13 +10,13 @@ import server/row_ids { Id }
 import server/verbs { Verbs }
 import ./access { Coach, Phrases }
 import ./drafts
-import ./moves { Move }
 import ./names { Name }
 import ./pair { Pair, Partner }
-import ./phrase { Part, Phrase, PhraseStep, PhraseStepId, max_phrase_steps }
+import ./phrase { Part, Phrase }
 import ./quota
 import ./revision as revisions { Seen }
 import ./seams
+import ./sent_steps { SentPart }
 
 pub fn add_routes(edit router: http.Router<Text>) {
   router.change("POST /phrases", add)
@@ -82,66 +82,6 @@ fn show(coach: Coach, edit tx: Tx, id: Int) -> PhraseView {
 
 // ## Writing
 
-// A step that has no id is a new one.
-data SentStep is Json { id: PhraseStepId? = none, move: Move }
-type SentPart = List<SentStep> where 1 <= it.size <= max_phrase_steps
-
-// A name that mirroring has made too long can be sent back, so that its phrase can still be edited.
-fn check_names(partner: Partner, sent: SentPart, known: [PhraseStep]) {
-  for at, step in sent {
-    if Name.of(step.move.name) is none and not known.any(each => each.move.name == step.move.name) {
-      fail error.with_field(
-        error.bad_request("must have 1 to 100 characters"),
-        "{partner}[{at}].move.name",
-      )
-    }
-  }
-}
-
-// `known` are the steps that this partner had before, which alone may be named by their ids.
-fn accept_part(edit tx: Tx, partner: Partner, sent: SentPart, known: [PhraseStep]) -> Part {
-  claim if succeeds { result.size == sent.size and phrase.connects(result) }
-  claim if succeeds {
-    every at, step in sent { result[at].move == step.move }
-  }
-
-  // A step that's named keeps its id. That's one of this partner's, and no earlier step has it.
-  claim if succeeds {
-    every at, step in sent {
-      if step.id is some(id) {
-        result[at].id == id
-          and known.any(each => each.id == id)
-          and not result[..at].any(each => each.id == id)
-      }
-    }
-  }
-
-  check_names(partner, sent, known)
-  fresh =
-    tx.execute_all<Int>("select nextval('phrase_step_id') from generate_series(1, {sent.size})")
-  var steps = List<PhraseStep>()
-  for at, step in sent {
-    if step.id is some(id)
-        and (not known.any(each => each.id == id) or steps.any(each => each.id == id)) {
-      fail error.bad_request(
-        "{partner}[{at}] has an id that's repeated, or isn't one of that partner's in this phrase.",
-        code: "unknown_step",
-      )
-    }
-
-    steps.push(PhraseStep { id: step.id else PhraseStepId(fresh[at]), move: step.move })
-  }
-
-  if phrase.first_break(steps) is some(at) {
-    fail error.bad_request(
-      "{partner}[{at}] doesn't begin as the previous step ends.",
-      code: "phrase_not_connected",
-    )
-  }
-
-  steps
-}
-
 fn insert(
   edit tx: Tx,
   coach: Coach,
@@ -163,8 +103,8 @@ data NewPhrase is Json { name: Name, is_link: Bool = false, lead: SentPart, foll
 
 fn add(coach: Coach, edit tx: Tx, new: NewPhrase) -> Created<PhraseView> {
   parts = Pair {
-    lead: accept_part(edit tx, :lead, new.lead, []),
-    follow: accept_part(edit tx, :follow, new.follow, []),
+    lead: sent_steps.accept(edit tx, :lead, new.lead, []),
+    follow: sent_steps.accept(edit tx, :follow, new.follow, []),
   }
 
   insert(edit tx, coach, new.name, new.is_link, Phrase { parts })
@@ -202,7 +142,7 @@ data Rewritten is Json {
 
 fn rewritten_part(edit tx: Tx, partner: Partner, sent: SentPart??, known: Part) -> Part {
   given = sent else return known
-  accept_part(edit tx, partner, error.check_field(partner.name, given, "is null"), known)
+  sent_steps.accept(edit tx, partner, error.check_field(partner.name, given, "is null"), known)
 }
 
 fn rewrite(coach: Coach, edit tx: Tx, id: Int, sent: Rewritten) -> PhraseView {

@@ -21,6 +21,7 @@ import ./library
 import ./music
 import ./programs
 import ./roster
+import ./sent_steps
 import ./splices
 import ./versions
 
@@ -31,7 +32,7 @@ claim never uses Db.write except [
   accounts.add_coach,
   accounts.add_skater,
   accounts.issue_token,
-  library.accept_part,
+  sent_steps.fresh_ids,
   library.insert,
   library.save,
   library.remove,
