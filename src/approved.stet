@@ -20,19 +20,20 @@ pub type Approved { pub readonly tracks: Pair<Track> }
 
 pub Approved is Json { is_saved = true }
 
-pub type Fault = no_steps | not_connected | uneven_beats | wrong_length
+pub type Fault = no_steps | not_connected | uneven_beats
 
 fn connects(steps: [Step]) -> Bool {
   every at in 1..steps.size { steps[at - 1].move.end == steps[at].move.start }
 }
 
-// Returns what stops these steps from being approved.
-pub fn fault(tracks: Pair<Track>, music: MusicBeats?) -> Fault? {
+// Returns what's wrong with these steps, whatever the music.
+pub fn fault(tracks: Pair<Track>) -> Fault? {
   if tracks.lead.steps.is_empty() { return :no_steps }
   if not (connects(tracks.lead.steps) and connects(tracks.follow.steps)) { return :not_connected }
-  total = timing.total_beats(tracks.lead.steps)
-  if total != timing.total_beats(tracks.follow.steps) { return :uneven_beats }
-  if music is some(length) and total != length { return :wrong_length }
+  if timing.total_beats(tracks.lead.steps) != timing.total_beats(tracks.follow.steps) {
+    return :uneven_beats
+  }
+
   none
 }
 
@@ -51,14 +52,19 @@ pub spec fn ends_with_music(tracks: Pair<Track>, music: MusicBeats?) -> Bool {
   }
 }
 
-pub fn approve(tracks: Pair<Track>, music: MusicBeats?) -> Approved {
-  spec is_sound = can_be_skated(tracks.lead.steps, tracks.follow.steps)
-  claim succeeds == (is_sound and ends_with_music(tracks, music))
+pub fn approve(tracks: Pair<Track>) -> Approved {
+  claim succeeds == can_be_skated(tracks.lead.steps, tracks.follow.steps)
   claim if succeeds { result.tracks == tracks }
 
-  // The length is only blamed if nothing else is wrong.
-  claim (fails Fault.wrong_length) == (is_sound and not ends_with_music(tracks, music))
-
-  if fault(tracks, music) is some(found) { fail found }
+  if fault(tracks) is some(found) { fail found }
   Approved { tracks }
+}
+
+pub fn meets_music(tracks: Pair<Track>, music: MusicBeats?) -> Bool {
+  // The length is only blamed if nothing else is wrong with the steps.
+  proved require can_be_skated(tracks.lead.steps, tracks.follow.steps)
+  claim result == ends_with_music(tracks, music)
+
+  length = music else return true
+  timing.total_beats(tracks.lead.steps) == length
 }

@@ -51,13 +51,17 @@ pub fn check_length(program_id: Int, draft: Draft) {
   }
 }
 
+spec fn can_be_approved(draft: Draft) -> Bool {
+  approved.can_be_skated(draft.tracks.lead.steps, draft.tracks.follow.steps)
+    and approved.ends_with_music(draft.tracks, draft.music_beats)
+}
+
 // The status of a draft that hasn't been approved.
 fn status_of(draft: Draft) -> Status {
-  spec can_be_approved = approved.can_be_skated(draft.tracks.lead.steps, draft.tracks.follow.steps)
-    and approved.ends_with_music(draft.tracks, draft.music_beats)
-  claim result == if can_be_approved { :ready } else { :unfinished }
+  claim result == if can_be_approved(draft) { :ready } else { :unfinished }
 
-  if approved.fault(draft.tracks, draft.music_beats) is none { :ready } else { :unfinished }
+  if approved.fault(draft.tracks) is not none { return :unfinished }
+  if approved.meets_music(draft.tracks, draft.music_beats) { :ready } else { :unfinished }
 }
 
 // Returns the program as `save` would leave it, but still at its saved revision. Returns none if
@@ -72,7 +76,7 @@ pub fn revised(program: Program, take draft: Draft) -> Program? {
     changed.draft.value == old draft
       and changed.has_revision_of(program)
       and changed.latest_version == program.latest_version
-      and changed.status == status_of(old draft)
+      and changed.status == if can_be_approved(old draft) { :ready } else { :unfinished }
   }
 
   if draft == program.draft.value { return none }

@@ -69,7 +69,6 @@ fn refusal(fault: Fault) -> error.Error {
     :not_connected =>
       error.conflict("A step doesn't begin as the previous one ends.", code: "not_connected")
     :uneven_beats => error.conflict("The partners' total beats differ.", code: "uneven_beats")
-    :wrong_length => error.conflict("The draft isn't as long as its music.", code: "wrong_length")
   }
 }
 
@@ -90,14 +89,13 @@ fn approve(coach: Coach, edit tx: Tx, id: Int, seen: Seen) -> Created<Added> {
   }
 
   draft = program.draft.value
+  steps = approved.approve(draft.tracks) catch fault { fail refusal(fault) }
   earlier = program.latest_version else 0
-  steps = approved.approve(draft.tracks, draft.music_beats) catch fault {
-    // Every other refusal comes before this one.
-    if fault is :wrong_length { quota.check_room(:versions, earlier) }
-    fail refusal(fault)
+  quota.check_room(:versions, earlier)
+  if not approved.meets_music(steps.tracks, draft.music_beats) {
+    fail error.conflict("The draft isn't as long as its music.", code: "wrong_length")
   }
 
-  quota.check_room(:versions, earlier)
   number = earlier + 1
   tx.execute("""
     insert into {access.versions(coach).under_parent(id)} (number, steps, accents)

@@ -104,6 +104,21 @@ test "any other refusal of an approval comes before the wrong length" {
   })
 }
 
+test "a fault in the steps is blamed before the length, whichever partner meets the music" {
+  with_server(() => {
+    ann = add_coach("ann")
+    uneven = add_program(ann, [add_duet(ann, "L>R:1", "l>l:2")])
+    for beats in ["1", "2", "3"] {
+      expect uneven.set_music(beats).text_at("status") == "unfinished"
+      expect uneven.approve().text_at("code") == "uneven_beats"
+    }
+
+    broken = add_program(ann, [add_duet(ann, "L>R:1", "l>l:1"), add_duet(ann, "R>R:1", "L>L:1")])
+    expect broken.set_music("3").status() == 200
+    expect broken.approve().text_at("code") == "not_connected"
+  })
+}
+
 test "a new program has no music, and nor has one that was saved before there was any" {
   with_server(() => {
     program = three_glides()
