@@ -10,8 +10,9 @@ import server/row_ids { Id }
 import server/verbs { Verbs }
 import ./access { Coach, Phrases }
 import ./drafts
+import ./fields
 import ./names { Name }
-import ./pair { Pair, Partner }
+import ./pair { Pair, each_partner }
 import ./phrase { Part, Phrase }
 import ./quota
 import ./revision as revisions { Seen }
@@ -140,11 +141,6 @@ data Rewritten is Json {
   follow: SentPart?? = none,
 }
 
-fn rewritten_part(edit tx: Tx, partner: Partner, sent: SentPart??, known: Part) -> Part {
-  given = sent else return known
-  sent_steps.accept(edit tx, partner, error.check_field(partner.name, given, "is null"), known)
-}
-
 fn rewrite(coach: Coach, edit tx: Tx, id: Int, sent: Rewritten) -> PhraseView {
   // A partner who's left out keeps their steps, with their ids.
   claim before save(_, _, stored, edited) {
@@ -155,10 +151,11 @@ fn rewrite(coach: Coach, edit tx: Tx, id: Int, sent: Rewritten) -> PhraseView {
 
   entry = find_to_change(edit tx, coach, id, sent.revision)
   known = entry.steps.value.parts
-  parts = Pair {
-    lead: rewritten_part(edit tx, :lead, sent.lead, known.lead),
-    follow: rewritten_part(edit tx, :follow, sent.follow, known.follow),
-  }
+  edits = Pair { lead: sent.lead, follow: sent.follow }
+  parts = each_partner(who => match fields.not_null(who.name, edits.of(who)) {
+    some(steps) => sent_steps.accept(edit tx, who, steps, known.of(who))
+    none => known.of(who)
+  })
 
   save(edit tx, coach, entry, Entry {
     ..entry,

@@ -9,6 +9,7 @@ import ./accents { Accent, Accents }
 import ./draft { Draft }
 import ./draft_view { DraftView }
 import ./drafts
+import ./fields
 import ./timing { MusicBeats }
 
 pub fn add_routes(edit router: http.Router<Text>) {
@@ -60,11 +61,10 @@ fn set_accents(coach: Coach, edit tx: Tx, id: Int, new: NewAccents) -> DraftView
 
 // ## Length
 
-// `beats` may be null, which clears the music, but it can't be left out.
 data NewMusic is Json { revision: Int, beats: MusicBeats?? }
 
 fn set_music(coach: Coach, edit tx: Tx, id: Int, new: NewMusic) -> DraftView {
-  beats = error.check_field("beats", new.beats, "is needed")
+  beats = fields.required("beats", new.beats)
   program = drafts.find_to_change(edit tx, coach, id, new.revision)
   var changed = program.draft.value
   changed.music_beats = beats

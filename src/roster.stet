@@ -9,6 +9,7 @@ import server/row_ids { Id }
 import server/verbs { Verbs }
 import ./access { Coach, Programs }
 import ./drafts { Status }
+import ./fields
 
 pub fn add_routes(edit router: http.Router<Text>) {
   router.read("GET /programs", list)
@@ -41,8 +42,8 @@ data Skaters is Json { lead_id: Int?? = none, follow_id: Int?? = none }
 fn set_skaters(coach: Coach, edit tx: Tx, id: Int, chosen: Skaters) -> Overview {
   // If there's no such program, the update says so, once the skaters have been checked.
   current = tx.find<Overview>(access.programs(coach), id)
-  lead_id = if chosen.lead_id is some(sent) { sent } else { current?.lead_id }
-  follow_id = if chosen.follow_id is some(sent) { sent } else { current?.follow_id }
+  lead_id = fields.or_current(chosen.lead_id, current?.lead_id)
+  follow_id = fields.or_current(chosen.follow_id, current?.follow_id)
   if lead_id is not none and lead_id == follow_id {
     fail error.bad_request("One skater can't be both partners.", code: "same_skater")
   }
