@@ -14,3 +14,6 @@ pub fn or_current<T>(take field: T??, take current: T?) -> T? {
 pub fn not_null<T>(name: Str, take field: T??) -> T? {
   error.check_field(name, try field, "is null")
 }
+
+// Returns none if the field is left out or null.
+pub fn value<T>(take field: T??) -> T? { try field }

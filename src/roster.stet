@@ -5,6 +5,7 @@ import sql { Row }
 import server/db { Page, Tx }
 import server/http { SignedIn }
 import server/owned
+import server/row
 import server/row_ids { Id }
 import server/verbs { Verbs }
 import ./access { Coach, Programs }
@@ -39,22 +40,27 @@ pub fn find(caller: SignedIn<Text>, edit tx: Tx, id: Int) -> Overview {
 // A part that's left out keeps its skater, and a null clears it.
 data Skaters is Json { lead_id: Int?? = none, follow_id: Int?? = none }
 
-fn set_skaters(coach: Coach, edit tx: Tx, id: Int, chosen: Skaters) -> Overview {
-  // If there's no such program, the update says so, once the skaters have been checked.
-  current = tx.find<Overview>(access.programs(coach), id)
-  lead_id = fields.or_current(chosen.lead_id, current?.lead_id)
-  follow_id = fields.or_current(chosen.follow_id, current?.follow_id)
+fn check_different(lead_id: Int?, follow_id: Int?) {
   if lead_id is not none and lead_id == follow_id {
     fail error.bad_request("One skater can't be both partners.", code: "same_skater")
   }
+}
 
+fn set_skaters(coach: Coach, edit tx: Tx, id: Int, chosen: Skaters) -> Overview {
+  // A request that names one skater twice is refused whether or not there's such a program.
+  check_different(fields.value(chosen.lead_id), fields.value(chosen.follow_id))
+
+  current = error.found(tx.find<Overview>(access.programs(coach), id))
+  lead_id = fields.or_current(chosen.lead_id, current.lead_id)
+  follow_id = fields.or_current(chosen.follow_id, current.follow_id)
+  check_different(lead_id, follow_id)
   for skater in [lead_id, follow_id] {
     skater_id = skater else continue
     _ = error.found(tx.one<Int>("select id from {access.skaters(coach)} where id = {skater_id}"))
   }
 
   // A skater who takes over a part hasn't learned any of it.
-  error.found(tx.execute_one<Overview>("""
+  row.required(tx.execute_one<Overview>("""
     update {access.programs(coach)} set
       lead_id = {lead_id},
       follow_id = {follow_id},
